@@ -1,0 +1,26 @@
+# Notes
+
+## Open questions about the spec
+- **Whose restart ends the requests?** We take it to be the phone's. If the server restarts, or a
+  connection drops, the phone still holds its requests, so they go on.
+- **May a model make a saving negative?** If the radio could draw more as it lingers than it did
+  before, or paid to start up, then removing an app could cost energy. We refuse such a model
+  rather than round a negative saving up to zero, so a model has no start-up cost.
+- **What does a service save by doing nothing?** Only its own work. What it does for apps belongs
+  to those apps, in the savings as in the shares.
+- **Who may connect?** The spec names no sign-in, so there is none. Anyone who can reach the port
+  can write, read and delete.
+
+## Rules that must always hold
+1. The apps' shares and the idle baseline add up exactly to the modeled energy.
+2. Work done on an app's behalf is charged to that app, and not to the service that did it.
+3. A restart ends every outstanding request. Nobody pays afterwards for what they began before it.
+4. An app's saving is what the phone would really have saved without it, and is never negative.
+5. An event that the server confirmed is never lost, and one that's sent again never counts twice.
+
+## Other rules
+- Shares are whole nanojoules. If a millisecond's cost doesn't divide evenly, the odd nanojoules go
+  one each to the apps that the run charged first.
+- Events with the same time take effect in the order of their numbers.
+- Sending doesn't keep the phone awake. Only a request does.
+- Names are case-sensitive, and the server doesn't know which of them are services.
