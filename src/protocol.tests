@@ -1,0 +1,32 @@
+test "a model's powers are in milliwatts, and its stages in milliseconds" {
+  model = Model {
+    idle: 4_500,
+    awake: 100_000,
+    send: 1_200_001,
+    tail: [Stage { power: 800_000, length: 5000 }, Stage { power: 800_000, length: 0 }],
+  }
+
+  line = "MODEL pixel IDLE 4.5 AWAKE 100 SEND 1200.001 TAIL 800 5000 TAIL 800 0"
+  expect parse(line) == :define_model("pixel", model)
+}
+
+test "a model whose radio draws more as it lingers is refused" {
+  tail = each("TAIL 9.001 1", "TAIL 5 1 TAIL 6 1", "TAIL 5 1 TAIL 0 0 TAIL 1 1")
+  expect parse("MODEL m IDLE 1 AWAKE 1 SEND 9 {tail}") fails :rising
+}
+
+test "a malformed model is refused" {
+  tail = each("TAIL", "TAIL 1", "TAIL 1 -1", "TAIL 1 31622400001", "x 1 1", "TAIL 1 1 ".repeat(5))
+  expect parse("MODEL m IDLE 1 AWAKE 1 SEND 9 {tail}") fails :bad
+}
+
+test "a power that can't be kept exactly is refused" {
+  power = each("-1", "50000.001", "0.0001", "lots", "99999999999999999999")
+  expect parse("MODEL m IDLE {power} AWAKE 1 SEND 9") fails :bad
+}
+
+test "a name has at most 200 printable ASCII characters" {
+  expect parse_name("*job*/com.example.Sync") succeeds
+  expect parse_name("n".repeat(200)) succeeds
+  expect parse_name(each("n".repeat(201), "café", "a\tb")) fails :bad
+}
