@@ -1,5 +1,6 @@
 // These tests run the real main on a simulated network, disk and clock.
-import server/scenarios { checkpoint, send_sigterm, set_disk_fault, write_bytes }
+import tasks
+import server/scenarios { checkpoint, power_loss, send_sigterm, set_disk_fault, start, write_bytes }
 
 with scenarios
 
@@ -54,5 +55,35 @@ test "a shutdown doesn't wait for an idle client" {
     expect since.exit_codes() == [0]
     elapsed_ms = checkpoint().at - since.at
     expect elapsed_ms < 1000
+  })
+}
+
+// ## Events
+
+test "an event needs an open run, and a rejected OPEN closes the one before" {
+  with_server(() => {
+    expect send("phone", "1 0 TICK") == "ERR missing"
+    expect send("phone", "OPEN monday\n1 0 TICK") == "OK 0 0\nOK 1"
+    expect send("phone", "OPEN next day\n2 0 TICK") == "ERR bad\nERR missing"
+  })
+}
+
+test "confirmed events survive a power failure, and the phone is told where to go on" {
+  with_server(() => {
+    expect send("before", "OPEN monday\n1 0 WAKE mail sync\n2 70 TICK") == "OK 0 0\nOK 1\nOK 2"
+    power_loss()
+    start([])
+    expect send("after", "OPEN monday\n2 70 TICK\n3 80 RESTART") == "OK 2 70\nOK 2\nOK 3"
+  })
+}
+
+test "when two phones use one run's name at once, only one's event is kept" {
+  with_server(() => {
+    replies = simulate(only: [], () => tasks.map_index(3, i => {
+      _ = send("phone-{i}", "OPEN monday")
+      send("phone-{i}", "1 0 WAKE app-{i} sync")
+    }))
+
+    expect replies.sorted() == ["ERR conflict", "ERR conflict", "OK 1"]
   })
 }

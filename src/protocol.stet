@@ -1,20 +1,59 @@
 // Parses a line into a request. README.md describes the protocol.
+import ./event { Action, Event, EventNumber, Numbered, Work }
 import ./model { Model, Stage }
 import ./rejection { Rejection }
 import ./units { Microwatts, Millis, Name }
 
 type Milliwatts = Decimal(3)
 
-pub type Request = define_model(name: Name, model: Model)
+pub type Request = define_model(name: Name, model: Model) | open(run: Name) | event(Numbered)
 
 pub fn parse(line: [u8]) -> Request {
   words = (line.utf8() else fail Rejection.unknown).words().list()
   match words[..] {
     ["MODEL", name, ..] => :define_model(parse_name(name), parse_model(words[2..]))
-    ["MODEL"] => fail Rejection.bad
+    ["OPEN", run] => :open(parse_name(run))
+    ["MODEL" | "OPEN", ..] => fail Rejection.bad
+    [first, ..] if first.bytes.all(c => c.is_digit()) => :event(parse_event(words))
     else => fail Rejection.unknown
   }
 }
+
+// Returns whether the line is an OPEN, even a malformed one.
+pub fn is_open(line: [u8]) -> Bool { line.words().first() is some(word) and word == "OPEN" }
+
+// ## Events
+
+fn parse_event(words: [Str]) -> Numbered {
+  [number, at, ..] = words else fail Rejection.bad
+  Numbered {
+    number: EventNumber.of(parse_number(number)) else fail Rejection.bad,
+    event: Event { at: parse_millis(at), action: parse_action(words[2..]) },
+  }
+}
+
+fn parse_action(words: [Str]) -> Action {
+  match words {
+    ["WAKE", by, tag, ..] => :wake(parse_work(by, words[3..]), parse_name(tag))
+    ["RELEASE", by, tag] => :release(parse_name(by), parse_name(tag))
+    ["SENT", by, length, ..] => :sent(parse_work(by, words[3..]), parse_millis(length))
+    ["RESTART"] => :restart
+    ["TICK"] => :tick
+    else => fail Rejection.bad
+  }
+}
+
+fn parse_work(by: Str, rest: [Str]) -> Work {
+  on_behalf_of: List<Name> = match rest {
+    [] => []
+    ["FOR", _, ..] => rest[1..].map(app => parse_name(app))
+    else => fail Rejection.bad
+  }
+
+  Work { by: parse_name(by), on_behalf_of }
+}
+
+// ## Models
 
 fn parse_model(words: [Str]) -> Model {
   ["IDLE", idle, "AWAKE", awake, "SEND", send_word, ..] = words else fail Rejection.bad
@@ -34,6 +73,8 @@ fn parse_power(word: Str) -> Microwatts {
   milliwatts = Milliwatts.read(word) else fail Rejection.bad
   Microwatts.of(milliwatts.units) else fail Rejection.bad
 }
+
+// ## Words
 
 fn parse_number(word: Str) -> Int { word.parse_digits(10) else fail Rejection.bad }
 

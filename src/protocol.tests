@@ -30,3 +30,28 @@ test "a name has at most 200 printable ASCII characters" {
   expect parse_name("n".repeat(200)) succeeds
   expect parse_name(each("n".repeat(201), "café", "a\tb")) fails :bad
 }
+
+test "an event has a number and a time, and its work may be for other apps" {
+  work = Work { by: "location", on_behalf_of: ["maps", "taxi"] }
+  event = Event { at: 1500, action: :sent(work, 20) }
+  expect parse("7 1500 SENT location 20 FOR maps taxi") == :event(Numbered { number: 7, event })
+}
+
+test "a malformed event is refused" {
+  line = each(
+    "1",
+    "1 0",
+    "0 0 TICK",
+    "1 -1 TICK",
+    "1 31622400001 TICK",
+    "99999999999999999999 0 TICK",
+    "1 0 NAP",
+    "1 0 RESTART now",
+    "1 0 WAKE mail",
+    "1 0 WAKE mail sync FOR",
+    "1 0 WAKE mail sync maps",
+    "1 0 RELEASE mail sync FOR maps",
+    "1 0 SENT mail long",
+  )
+  expect parse(line) fails :bad
+}

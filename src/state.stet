@@ -1,24 +1,106 @@
 // The stored data. A method that fails with a Rejection has changed nothing.
 import server/saved_state
 import server/store
+import ./event { Event, EventNumber, Numbered }
 import ./model { Model }
 import ./rejection { Rejection }
-import ./units { Name }
+import ./units { Millis, Name }
 
 const max_models = 10_000
+const max_runs = 10_000
 
-pub type State { models: store.Table<Name, Model> = store.Table(max_rows: max_models) }
+// These two bound the memory and the time that a report takes.
+const max_apps_per_run = 1_000
+const max_run_weight = 1_000_000
+
+// Events are saved in pages, so that even the longest run has few enough rows for one change.
+const page_size = 128
+
+// One recording from one phone.
+pub data Run {
+  events: Size = 0,
+  end: Millis = 0,  // The time of the latest event.
+  apps: Size = 0,
+  weight: Size = 0,  // The number of events, where one for several apps counts once for each.
+}
+
+data Page { events: List<Event> }
+data ChargedApp {}
+
+pub type State {
+  models: store.Table<Name, Model> = store.Table(max_rows: max_models),
+  runs: store.Table<Name, Run> = store.Table(max_rows: max_runs),
+  // These keys begin with the run's name.
+  pages: store.Table<(Name, Int), Page, store.OnDisk> = store.Table(),
+  apps: store.Table<(Name, Name), ChargedApp, store.OnDisk> = store.Table(),
+}
 
 pub State is store.Tables
 
 pub const database = saved_state.Database<State>.new()
 
 pub State is saved_state.Stored {
-  fn rules(_before: State, _after: State, edit _tx: saved_state.Tx) {}
+  // This runs after every change, and nothing is saved if a rule is broken.
+  fn rules(before: State, after: State, edit tx: saved_state.Tx) {
+    only_grows = after.pages.all_changes(before.pages, (key, earlier, later) => {
+      kept = earlier else return true
+      page = later else return not after.runs.has(key.0)
+      page.events.first_items(kept.events.size) == kept.events
+    })
+
+    tx.guard_rule("a saved event stays as it is for as long as its run exists", only_grows)
+  }
 }
+
+// ## Models
 
 // Replaces any model that has this name.
 pub fn State.define_model(edit self, name: Name, model: Model) {
   if not @models.has(name) and @models.size() >= max_models { fail Rejection.full }
   @models.put(name, model)
+}
+
+// ## Runs
+
+pub fn State.run(self, name: Name) -> Run { @runs.get(name) else fail Rejection.missing }
+
+// Returns the run that has this name, and begins it if there's none.
+pub fn State.open_run(edit self, name: Name) -> Run {
+  if @runs.get(name) is some(run) { return run }
+  if @runs.size() >= max_runs { fail Rejection.full }
+  @runs.insert(name, Run {})
+  Run {}
+}
+
+// Adds the run's next event. One that the run already has is accepted, and changes nothing.
+pub fn State.record(edit self, name: Name, numbered: Numbered) {
+  Numbered { number, event } = numbered
+  run = @run(name)
+  if number <= run.events {
+    if @saved_event(name, number) != event { fail Rejection.conflict }
+    return
+  }
+
+  if number > run.events + 1 { fail Rejection.gap }
+  if event.at < run.end { fail Rejection.past }
+
+  payers = event.payers()
+  new_apps = Set.of(payers.filter(app => not @apps.has((name, app))))
+  apps = run.apps + new_apps.size
+  weight = run.weight + max(payers.size, 1)
+  if apps > max_apps_per_run or weight > max_run_weight { fail Rejection.full }
+
+  for app in new_apps { @apps.insert((name, app), ChargedApp {}) }
+  key = (name, run.events / page_size)
+  if not @pages.update(key, page => page.events.push(event)) {
+    @pages.insert(key, Page { events: [event] })
+  }
+
+  @runs.put(name, Run { events: number, end: event.at, apps, weight })
+}
+
+fn State.saved_event(self, name: Name, number: EventNumber) -> Event {
+  index = number - 1
+  @pages.read((name, index / page_size), page => page.events[index % page_size])
+    else panic("a run has a page for each of its events")
 }

@@ -6,6 +6,7 @@ import server/rules
 import ./protocol
 import ./rejection { Rejection }
 import ./state { database }
+import ./units { Name }
 
 const max_line_size = 4_096
 
@@ -16,10 +17,11 @@ pub const options: listener.Options = listener.Options {
 }
 
 pub fn handle_connection(edit connection: listener.Connection) {
+  var open_run: Name? = none
   loop {
     connection.mark_idle()  // A shutdown doesn't wait for a connection that is between requests.
     line = connection.read_line(max_line_size)
-    reply = respond(line) catch e {
+    reply = respond(line, edit open_run) catch e {
       match e {
         // The client may be speaking another protocol, so its later lines mustn't run as commands.
         Rejection(:unknown) => return connection.send("ERR unknown\n")
@@ -43,11 +45,24 @@ pub fn send_goodbye(socket: net.Conn, reason: listener.EndReason) {
   }
 }
 
-fn respond(line: [u8]) -> Text {
+fn respond(line: [u8], edit open_run: Name?) -> Text {
+  // If an OPEN is rejected, the events that follow it mustn't go into the run before.
+  if protocol.is_open(line) { open_run = none }
+
   match protocol.parse(line) {
     :define_model(name, model) => {
       database.change(rules.no_caller(), (state, _) => state.define_model(name, model))
       "OK"
+    }
+    :open(name) => {
+      run = database.change(rules.no_caller(), (state, _) => state.open_run(name))
+      open_run = name
+      "OK {run.events} {run.end}"
+    }
+    :event(numbered) => {
+      name = open_run else fail Rejection.missing
+      database.change(rules.no_caller(), (state, _) => state.record(name, numbered))
+      "OK {numbered.number}"
     }
   }
 }

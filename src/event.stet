@@ -1,0 +1,30 @@
+// What a phone tells us.
+import ./units { Millis, Name }
+
+// Who did something, and the apps that it was done for, if it wasn't for itself.
+pub data Work { by: Name, on_behalf_of: List<Name> }
+
+pub type Action =
+  | wake(work: Work, tag: Name)
+  | release(by: Name, tag: Name)
+  // A phone knows a transmission's length only afterwards, so this has the time of its end.
+  | sent(work: Work, length: Millis)
+  | restart
+  | tick  // Nothing happened, but time has passed.
+
+pub data Event { at: Millis, action: Action }
+
+// A phone numbers the events of a run from 1, so that it can safely send them again.
+pub type EventNumber = Int where it >= 1
+pub data Numbered { number: EventNumber, event: Event }
+
+pub fn Work.payers(self) -> List<Name> {
+  if @on_behalf_of.is_empty() { [@by] } else { @on_behalf_of }
+}
+
+pub fn Event.payers(self) -> List<Name> {
+  match @action {
+    :wake(work, _) | :sent(work, _) => work.payers()
+    :release(_, _) | :restart | :tick => []
+  }
+}

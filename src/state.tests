@@ -1,0 +1,77 @@
+import ./protocol
+
+fn with_run() -> State {
+  var state = State {}
+  _ = state.open_run("r")
+  state
+}
+
+fn State.record_line(edit self, line: Str) {
+  :event(numbered) = protocol.parse(line) else panic("that's an event")
+  @record("r", numbered)
+}
+
+test "an event that's sent again counts once, on whichever page it is" {
+  var state = with_run()
+  for number in 1..=300 { state.record_line("{number} {number} SENT mail 1") }
+  for number in 1..=300 {
+    state.record_line("{number} {number} SENT mail 1")
+    expect state.record_line("{number} {number} SENT mail 2") fails :conflict
+  }
+
+  expect state.run("r") == Run { events: 300, end: 300, apps: 1, weight: 300 }
+}
+
+test "events come in the order of their numbers and their times" {
+  var state = with_run()
+  state.record_line("1 50 TICK")
+  expect state.record_line("3 60 TICK") fails :gap
+  expect state.record_line("2 49 TICK") fails :past
+  state.record_line("2 50 TICK")
+  expect state.run("r").events == 2
+}
+
+test "a run has room for a thousand apps, and a refused event takes none of it" {
+  var state = with_run()
+  for number in 1..=999 { state.record_line("{number} 0 SENT app-{number} 0") }
+  expect state.record_line("1000 0 SENT service 0 FOR x y") fails :full
+  state.record_line("1000 0 SENT service 0 FOR y y app-1")
+  expect state.record_line("1001 0 WAKE x tag") fails :full
+  state.record_line("1001 0 WAKE y tag")
+}
+
+test "an event counts toward the quota once for each of its apps" {
+  var state = with_run()
+  state.runs.put("r", Run { weight: 999_998 })
+  expect state.record_line("1 0 SENT service 0 FOR a b c") fails :full
+  state.record_line("1 0 SENT service 0 FOR a b")
+  expect state.record_line("2 0 TICK") fails :full
+  state.record_line("1 0 SENT service 0 FOR a b")
+}
+
+test "at the quota of runs, an old one can still be opened" {
+  var state = State {}
+  for number in 0..10_000 { _ = state.open_run("run-{number}") }
+  expect state.open_run("another") fails :full
+  expect state.open_run("run-0") succeeds
+}
+
+// Returns whether the store's rules allow this edit of a run that has one event.
+fn is_allowed(make_edit: fn(edit State) fails Rejection) -> Bool {
+  var before = with_run()
+  before.record_line("1 5 TICK")
+
+  var after = copy before, tx = saved_state.fake_tx("", Moment.epoch())
+  make_edit(edit after)
+  saved_state.run_rules(before, after, edit tx)
+  tx.broken_rule is none
+}
+
+test "the store refuses to change or drop a saved event" {
+  expect is_allowed(state => state.record_line("2 6 TICK"))
+  expect not is_allowed(state => state.pages.remove(("r", 0)))
+  expect not is_allowed(state => state.pages.put(("r", 0), Page { events: [] }))
+  expect not is_allowed(state => {
+    _ = state.pages.update(("r", 0), page => { page.events[0].at = 4 })
+  })
+}
