@@ -87,3 +87,35 @@ test "when two phones use one run's name at once, only one's event is kept" {
     expect replies.sorted() == ["ERR conflict", "ERR conflict", "OK 1"]
   })
 }
+
+test "each line of a burst gets its own reply, in order" {
+  with_server(() => {
+    burst = "OPEN a\n1 5 TICK\r\n2 4 TICK\n3 6 TICK\n2 x TICK\n2 6 TICK\nOPEN b\n1 0 TICK\nOPEN a"
+    expect send("phone", burst).lines()
+      == ["OK 0 0", "OK 1", "ERR past", "ERR gap", "ERR bad", "OK 2", "OK 0 0", "OK 1", "OK 2 6"]
+  })
+}
+
+test "a burst waits for the disk once, and not for the rest of an unfinished line" {
+  with_server(() => {
+    expect send("phone", "OPEN a") == "OK 0 0"
+    set_disk_fault(:slow(1s))
+    expect write_bytes("phone", "1 0 TICK\n2 0 TICK\n3 0 TICK\n4 0 TI", 2s).bytes()
+      == "OK 1\nOK 2\nOK 3\n"
+    expect send("phone", "CK") == "OK 4"
+  })
+}
+
+// This runs many times, each with a different fault inside `simulate`: a crash, a power loss, a
+// full disk or a failed sync, at each write and sync in turn.
+test "whatever fails, a confirmed event is kept, and sending them all again completes the run" {
+  with_server(() => {
+    events = "1 0 WAKE mail sync\n2 100 SENT mail 100\n3 200 RESTART"
+    expect send("before", "OPEN monday") == "OK 0 0"
+    confirmed = simulate(() => send("before", events)).lines().count(line => line.starts_with("OK"))
+
+    saved = ["OK 0 0", "OK 1 0", "OK 2 100", "OK 3 200"].find(send("after", "OPEN monday"))
+    expect saved is some(count) and count >= confirmed
+    expect send("after", "{events}\nOPEN monday") == "OK 1\nOK 2\nOK 3\nOK 3 200"
+  })
+}

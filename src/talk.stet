@@ -3,12 +3,14 @@ import error
 import net
 import server/listener
 import server/rules
+import ./event { Numbered }
 import ./protocol
 import ./rejection { Rejection }
 import ./state { database }
 import ./units { Name }
 
 const max_line_size = 4_096
+const max_batch_size = 1_000
 
 pub const options: listener.Options = listener.Options {
   idle_timeout: 1h,  // A sleeping phone has nothing to say.
@@ -21,11 +23,11 @@ pub fn handle_connection(edit connection: listener.Connection) {
   loop {
     connection.mark_idle()  // A shutdown doesn't wait for a connection that is between requests.
     line = connection.read_line(max_line_size)
-    reply = respond(line, edit open_run) catch e {
+    reply = respond(line, edit connection, edit open_run) catch e {
       match e {
         // The client may be speaking another protocol, so its later lines mustn't run as commands.
         Rejection(:unknown) => return connection.send("ERR unknown\n")
-        Rejection(reason) => "ERR {reason.name}"
+        Rejection(reason) => refusal(reason)
         error.Error(failure) => {
           Log.line("can't use the store: {failure}")
           return connection.send("ERR down\n")
@@ -45,7 +47,7 @@ pub fn send_goodbye(socket: net.Conn, reason: listener.EndReason) {
   }
 }
 
-fn respond(line: [u8], edit open_run: Name?) -> Text {
+fn respond(line: [u8], edit connection: listener.Connection, edit open_run: Name?) -> Text {
   // If an OPEN is rejected, the events that follow it mustn't go into the run before.
   if protocol.is_open(line) { open_run = none }
 
@@ -61,8 +63,43 @@ fn respond(line: [u8], edit open_run: Name?) -> Text {
     }
     :event(numbered) => {
       name = open_run else fail Rejection.missing
-      database.change(rules.no_caller(), (state, _) => state.record(name, numbered))
-      "OK {numbered.number}"
+      record_all(name, read_batch(edit connection, numbered))
     }
   }
+}
+
+fn refusal(reason: Rejection) -> Text { "ERR {reason.name}" }
+
+// Returns `first` and the events that have already arrived behind it, so that a burst waits for the
+// disk only once. Any other line is left for the next read.
+fn read_batch(edit connection: listener.Connection, take first: Numbered) -> List<Numbered> {
+  var batch: List<Numbered> = [first]
+  while batch.size < max_batch_size {
+    size = connection.buffered().first_items(max_line_size).find('\n') else break
+    request = protocol.parse(connection.buffered()[..size]) catch _ { break }
+    :event(next) = request else break
+    batch.push(next)
+    connection.skip(size + 1)
+  }
+
+  batch
+}
+
+// Returns a line for each event.
+fn record_all(run: Name, batch: [Numbered]) -> Text {
+  database.change(rules.no_caller(), (state, _) => {
+    var replies = List<Text>()
+    for numbered in batch {
+      reply = {
+        state.record(run, numbered)
+        "OK {numbered.number}"
+      } catch Rejection(reason) {
+        refusal(reason)
+      }
+
+      replies.push(reply)
+    }
+
+    replies.join("\n")
+  })
 }
