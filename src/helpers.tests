@@ -1,3 +1,4 @@
+import ./model { Model }
 import ./protocol
 import ./timeline { Builder, Timeline }
 
@@ -11,4 +12,11 @@ pub fn timeline_of(lines: [Str]) -> Timeline {
   }
 
   builder.finish()
+}
+
+// The text is what follows the name in a MODEL command.
+pub fn model_of(text: Str) -> Model {
+  request = protocol.parse("MODEL m {text}") catch _ { panic("that's a model") }
+  :define_model(_, model) = request else panic("that's a model")
+  model
 }

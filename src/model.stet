@@ -19,3 +19,25 @@ pub fn never_rises(send: Microwatts, tail: [Stage]) -> Bool {
     stage.power <= if i == 0 { send } else { tail[i - 1].power }
   }
 }
+
+// ## Layers
+// The model is a stack of layers, each of which is either on or off. An app needs a layer while it
+// uses the resource, and for `linger` milliseconds afterwards. A radio that sends at 1000 mW and
+// then lingers at 600 mW for 5 s is a layer of 400 mW that doesn't linger, and one of 600 mW that
+// does. Overlapping tails can then be shared in just the way that overlapping requests are.
+
+pub type Resource = processor | radio
+pub data Layer { resource: Resource, power: Microwatts, linger: Size }
+
+pub fn Model.layers(self) -> List<Layer> {
+  var layers: List<Layer> = [Layer { resource: :processor, power: @awake, linger: 0 }]
+  var power = @send, linger = 0
+  for stage in @tail {
+    layers.push(Layer { resource: :radio, power: power - stage.power, linger })
+    power = stage.power
+    linger += stage.length
+  }
+
+  layers.push(Layer { resource: :radio, power, linger })
+  layers
+}

@@ -9,6 +9,7 @@ pub type Millis = Int where 0 <= it <= max_millis
 
 // A microwatt for a millisecond is a nanojoule, so energy is always a whole number.
 pub type Microwatts = Int where 0 <= it <= max_microwatts
+pub type Nanojoules = Int where it >= 0
 
 // The name of a model, a run, an app or a wake request.
 pub type Name = Text where is_name(it)
