@@ -119,3 +119,77 @@ test "whatever fails, a confirmed event is kept, and sending them all again comp
     expect send("after", "{events}\nOPEN monday") == "OK 1\nOK 2\nOK 3\nOK 3 200"
   })
 }
+
+// ## Reports
+
+const monday = """
+  OPEN monday
+  1 0 WAKE mail sync
+  2 1000 SENT mail 1000
+  3 2000 WAKE location fix FOR maps
+  4 4000 RELEASE mail sync
+  5 4000 SENT location 500 FOR maps
+  6 30000 RESTART
+  7 60000 TICK
+  """
+
+test "the team reads the shares and, separately, the savings" {
+  with_server(() => {
+    expect send("phone", monday).ends_with("OK 7")
+    expect send("team", pixel) == "OK"
+    expect send("team", "SHARES monday pixel") == """
+      OK 5
+      RUN ms=60000 restarts=1 stray_releases=0
+      TOTAL 11.3
+      IDLE 0.3
+      SHARE maps 6.45 awake=2.7 sending=0.35 tail=3.4
+      SHARE mail 4.55 awake=0.3 sending=1 tail=3.25
+      """
+    expect send("team", "SAVINGS monday pixel") == """
+      OK 4
+      RUN ms=60000 restarts=1 stray_releases=0
+      TOTAL 11.3
+      SAVING maps 4.6
+      SAVING mail 2.7
+      """
+  })
+}
+
+test "a report needs both its run and its model, and uses the model as it is now" {
+  with_server(() => {
+    expect send("team", "{pixel}\nSHARES r pixel") == "OK\nERR missing"
+    expect send("phone", "OPEN r\n1 1000 TICK") == "OK 0 0\nOK 1"
+    expect send("team", "SAVINGS r other") == "ERR missing"
+    expect send("team", "SHARES r pixel").ends_with("IDLE 0.005")
+    expect send("team", "MODEL pixel IDLE 7 AWAKE 0 SEND 0\nSHARES r pixel").ends_with("IDLE 0.007")
+  })
+}
+
+test "a request outlasts the server's restart, since the phone still holds it" {
+  with_server(() => {
+    expect send("before", "{pixel}\nOPEN r\n1 0 WAKE mail sync") == "OK\nOK 0 0\nOK 1"
+    power_loss()
+    start([])
+    expect send("after", "OPEN r\n2 10000 TICK\nSAVINGS r pixel").ends_with("SAVING mail 1")
+  })
+}
+
+test "while phones stream at once, each report shows one moment of its own run" {
+  with_server(() => {
+    expect send("team", pixel) == "OK"
+    for run in ["r", "r2"] { _ = send(run, "OPEN {run}\n1 0 WAKE app-{run} x") }
+    (_, _, report) = simulate(
+      only: [],
+      () => tasks.all(
+        () => send("r", "2 10000 TICK"),
+        () => send("r2", "2 20000 TICK"),
+        () => send("team", "SAVINGS r pixel"),
+      ),
+    )
+
+    before = "OK 3\nRUN ms=0 restarts=0 stray_releases=0\nTOTAL 0\nSAVING app-r 0"
+    after = "OK 3\nRUN ms=10000 restarts=0 stray_releases=0\nTOTAL 1.05\nSAVING app-r 1"
+    expect report == before or report == after
+    expect send("team", "SAVINGS r pixel") == after
+  })
+}

@@ -2,18 +2,25 @@
 import ./event { Action, Event, EventNumber, Numbered, Work }
 import ./model { Model, Stage }
 import ./rejection { Rejection }
+import ./report
 import ./units { Microwatts, Millis, Name }
 
 type Milliwatts = Decimal(3)
 
-pub type Request = define_model(name: Name, model: Model) | open(run: Name) | event(Numbered)
+pub type Request =
+  | define_model(name: Name, model: Model)
+  | open(run: Name)
+  | event(Numbered)
+  | report(kind: report.Kind, run: Name, model: Name)
 
 pub fn parse(line: [u8]) -> Request {
   words = (line.utf8() else fail Rejection.unknown).words().list()
   match words[..] {
     ["MODEL", name, ..] => :define_model(parse_name(name), parse_model(words[2..]))
     ["OPEN", run] => :open(parse_name(run))
-    ["MODEL" | "OPEN", ..] => fail Rejection.bad
+    ["SHARES", run, model] => :report(:shares, parse_name(run), parse_name(model))
+    ["SAVINGS", run, model] => :report(:savings, parse_name(run), parse_name(model))
+    ["MODEL" | "OPEN" | "SHARES" | "SAVINGS", ..] => fail Rejection.bad
     [first, ..] if first.bytes.all(c => c.is_digit()) => :event(parse_event(words))
     else => fail Rejection.unknown
   }

@@ -7,4 +7,5 @@ pub type Rejection =
   | gap       // An earlier event of the run hasn't been saved.
   | conflict  // The run has a different event with that number.
   | past      // The event's time is before that of the one before it.
+  | busy      // Other reports have kept the server busy for too long. Try again.
   | full      // A quota has been reached.

@@ -4,6 +4,7 @@ import server/store
 import ./event { Event, EventNumber, Numbered }
 import ./model { Model }
 import ./rejection { Rejection }
+import ./timeline { Builder, Timeline }
 import ./units { Millis, Name }
 
 const max_models = 10_000
@@ -54,6 +55,8 @@ pub State is saved_state.Stored {
 
 // ## Models
 
+pub fn State.model(self, name: Name) -> Model { @models.get(name) else fail Rejection.missing }
+
 // Replaces any model that has this name.
 pub fn State.define_model(edit self, name: Name, model: Model) {
   if not @models.has(name) and @models.size() >= max_models { fail Rejection.full }
@@ -103,4 +106,14 @@ fn State.saved_event(self, name: Name, number: EventNumber) -> Event {
   index = number - 1
   @pages.read((name, index / page_size), page => page.events[index % page_size])
     else panic("a run has a page for each of its events")
+}
+
+pub fn State.timeline(self, name: Name) -> Timeline {
+  if not @runs.has(name) { fail Rejection.missing }
+  var builder = Builder.new()
+  for page in @pages.all().under(name) {
+    for event in page.value().events { builder.add(event) }
+  }
+
+  builder.finish()
 }

@@ -1,16 +1,22 @@
 // Handles one connection. A write gets its reply only once it's on disk.
+import cores
 import error
 import net
 import server/listener
 import server/rules
+import server/slots
+import server/store
+import ./bill
 import ./event { Numbered }
 import ./protocol
 import ./rejection { Rejection }
+import ./report
 import ./state { database }
 import ./units { Name }
 
 const max_line_size = 4_096
 const max_batch_size = 1_000
+const max_reports_at_once = 2  // Each holds a whole run's timeline in memory.
 
 pub const options: listener.Options = listener.Options {
   idle_timeout: 1h,  // A sleeping phone has nothing to say.
@@ -28,6 +34,7 @@ pub fn handle_connection(edit connection: listener.Connection) {
         // The client may be speaking another protocol, so its later lines mustn't run as commands.
         Rejection(:unknown) => return connection.send("ERR unknown\n")
         Rejection(reason) => refusal(reason)
+        listener.EndReason(reason) => fail reason
         error.Error(failure) => {
           Log.line("can't use the store: {failure}")
           return connection.send("ERR down\n")
@@ -65,10 +72,26 @@ fn respond(line: [u8], edit connection: listener.Connection, edit open_run: Name
       name = open_run else fail Rejection.missing
       record_all(name, read_batch(edit connection, numbered))
     }
+    :report(kind, run, model) => {
+      connection.flush()  // Earlier replies needn't wait for the replay.
+      lines = slots.run_when_free(
+        "reports",
+        () => max_reports_at_once,
+        1m,
+        () => make_report(kind, run, model),
+      ) else fail Rejection.busy
+      listing(lines)
+    }
   }
 }
 
 fn refusal(reason: Rejection) -> Text { "ERR {reason.name}" }
+
+fn listing(lines: [Text]) -> Text {
+  var reply = "OK {lines.size}"
+  for line in lines { reply.add("\n{line}") }
+  reply
+}
 
 // Returns `first` and the events that have already arrived behind it, so that a burst waits for the
 // disk only once. Any other line is left for the next read.
@@ -102,4 +125,13 @@ fn record_all(run: Name, batch: [Numbered]) -> Text {
 
     replies.join("\n")
   })
+}
+
+// Reads one snapshot, so the run may go on growing meanwhile.
+fn make_report(kind: report.Kind, run: Name, model_name: Name) -> List<Text> {
+  snapshot = database.state()
+  model = snapshot.model(model_name)
+  timeline = store.read_state(snapshot, state => state.timeline(run))
+  cores.compute(() => report.lines(kind, timeline, bill.replay(timeline, model)))
+    else fail Rejection.busy
 }
