@@ -193,3 +193,33 @@ test "while phones stream at once, each report shows one moment of its own run" 
     expect send("team", "SAVINGS r pixel") == after
   })
 }
+
+// ## Listing and deleting runs
+
+test "a deleted run is gone, even for a phone that has it open" {
+  with_server(() => {
+    _ = send("phone", "OPEN b\n1 5 TICK\nOPEN a\n1 7 TICK")
+    expect send("team", "RUNS") == "OK 2\na 1 7\nb 1 5"
+    expect send("team", "DELETE a\nRUNS") == "OK\nOK 1\nb 1 5"
+    expect send("phone", "2 8 TICK\nOPEN a\n2 8 TICK") == "ERR missing\nOK 0 0\nERR gap"
+  })
+}
+
+test "a run that's deleted during a write and a report is seen whole or not at all" {
+  with_server(() => {
+    _ = send("phone", "{pixel}\nOPEN r\n1 0 WAKE a x\n2 10000 TICK")
+    (written, report, deleted) = simulate(
+      only: [],
+      () => tasks.all(
+        () => send("phone", "3 10000 TICK"),
+        () => send("reader", "SAVINGS r pixel"),
+        () => send("team", "DELETE r"),
+      ),
+    )
+
+    expect written is "OK 3" | "ERR missing"
+    expect report.ends_with("SAVING a 1") or report == "ERR missing"
+    expect deleted == "OK"
+    expect send("team", "OPEN r\nSAVINGS r pixel").ends_with("TOTAL 0")
+  })
+}

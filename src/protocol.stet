@@ -12,6 +12,8 @@ pub type Request =
   | open(run: Name)
   | event(Numbered)
   | report(kind: report.Kind, run: Name, model: Name)
+  | list_runs
+  | delete(run: Name)
 
 pub fn parse(line: [u8]) -> Request {
   words = (line.utf8() else fail Rejection.unknown).words().list()
@@ -20,7 +22,9 @@ pub fn parse(line: [u8]) -> Request {
     ["OPEN", run] => :open(parse_name(run))
     ["SHARES", run, model] => :report(:shares, parse_name(run), parse_name(model))
     ["SAVINGS", run, model] => :report(:savings, parse_name(run), parse_name(model))
-    ["MODEL" | "OPEN" | "SHARES" | "SAVINGS", ..] => fail Rejection.bad
+    ["RUNS"] => :list_runs
+    ["DELETE", run] => :delete(parse_name(run))
+    ["MODEL" | "OPEN" | "SHARES" | "SAVINGS" | "RUNS" | "DELETE", ..] => fail Rejection.bad
     [first, ..] if first.bytes.all(c => c.is_digit()) => :event(parse_event(words))
     else => fail Rejection.unknown
   }

@@ -67,12 +67,21 @@ pub fn State.define_model(edit self, name: Name, model: Model) {
 
 pub fn State.run(self, name: Name) -> Run { @runs.get(name) else fail Rejection.missing }
 
+pub fn State.all_runs(self) -> List<(Name, Run)> { @runs.all().to_list() }
+
 // Returns the run that has this name, and begins it if there's none.
 pub fn State.open_run(edit self, name: Name) -> Run {
   if @runs.get(name) is some(run) { return run }
   if @runs.size() >= max_runs { fail Rejection.full }
   @runs.insert(name, Run {})
   Run {}
+}
+
+pub fn State.delete_run(edit self, name: Name) {
+  if not @runs.has(name) { fail Rejection.missing }
+  @runs.remove(name)
+  _ = @pages.remove_range(:under(name))
+  _ = @apps.remove_range(:under(name))
 }
 
 // Adds the run's next event. One that the run already has is accepted, and changes nothing.

@@ -56,6 +56,18 @@ test "at the quota of runs, an old one can still be opened" {
   expect state.open_run("run-0") succeeds
 }
 
+test "deleting a run leaves nothing of it, and all of a run with a longer name" {
+  var state = with_run()
+  for number in 1..=200 { state.record_line("{number} 0 SENT app-{number} 0") }
+  _ = state.open_run("r2")
+  state.record("r2", Numbered { number: 1, event: Event { at: 9, action: :tick } })
+
+  state.delete_run("r")
+  expect state.pages.all().keys() == [("r2", 0)]
+  expect state.apps.all().count() == 0
+  expect state.delete_run("r") fails :missing
+}
+
 // Returns whether the store's rules allow this edit of a run that has one event.
 fn is_allowed(make_edit: fn(edit State) fails Rejection) -> Bool {
   var before = with_run()
@@ -69,6 +81,7 @@ fn is_allowed(make_edit: fn(edit State) fails Rejection) -> Bool {
 
 test "the store refuses to change or drop a saved event" {
   expect is_allowed(state => state.record_line("2 6 TICK"))
+  expect is_allowed(state => state.delete_run("r"))
   expect not is_allowed(state => state.pages.remove(("r", 0)))
   expect not is_allowed(state => state.pages.put(("r", 0), Page { events: [] }))
   expect not is_allowed(state => {

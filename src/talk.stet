@@ -82,6 +82,12 @@ fn respond(line: [u8], edit connection: listener.Connection, edit open_run: Name
       ) else fail Rejection.busy
       listing(lines)
     }
+    :list_runs =>
+      listing(database.state().all_runs().map(((name, run)) => "{name} {run.events} {run.end}"))
+    :delete(run) => {
+      database.change(rules.no_caller(), (state, _) => state.delete_run(run))
+      "OK"
+    }
   }
 }
 
