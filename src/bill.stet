@@ -13,13 +13,23 @@ pub data Account {
   saving: Nanojoules = 0,
 }
 
-pub fn Account.share(self) -> Nanojoules { @awake + @sending + @tail }
+spec fn exact_share(account: Account) -> Int { account.awake + account.sending + account.tail }
+
+pub fn Account.share(self) -> Nanojoules {
+  claim result == exact_share(self)
+
+  @awake + @sending + @tail
+}
 
 pub type Bill {
   pub readonly total: Nanojoules,
   pub readonly idle: Nanojoules,
   pub readonly accounts: List<Account>,  // One for each of the timeline's apps.
 }
+  // **Adding up.** The shares and the idle baseline are the whole of the energy.
+  claim @total == @idle + @accounts.sum(account => exact_share(account))
+  // No app is said to save more than it's charged, or less than nothing.
+  claim every account in @accounts { 0 <= account.saving <= exact_share(account) }
 
 // An app that needs a layer, and when its use of the resource ends or ended.
 data Holder { app: AppIndex, busy_until: Millis }
@@ -78,10 +88,22 @@ fn Bill.advance(edit self, layer: Layer, edit holders: List<Holder>, from: Milli
 
 // Charges for a time during all of which these holders need the layer.
 fn Bill.charge(edit self, layer: Layer, holders: [Holder], from: Millis, to: Millis) {
+  proved require holders.size > 0 and from <= to
+
   // Dividing the power, and not the energy, makes the rounding the same however time is cut up.
   even_part = layer.power / holders.size
   left_over = layer.power % holders.size
   for i, holder in holders {
+    invariant @accounts.sum(account => exact_share(account))
+      == (old @accounts).sum(account => exact_share(account))
+        + (even_part * i + min(i, left_over)) * (to - from)
+    invariant every account in @accounts { account.saving <= exact_share(account) }
+    invariant if holders.size == 1 and i == 1 {
+      holders[0].app < @accounts.size
+        and @accounts[holders[0].app].saving + layer.power * (to - from)
+          <= exact_share(@accounts[holders[0].app])
+    }
+
     power = if i < left_over { even_part + 1 } else { even_part }
     busy_until = holder.busy_until.clamp(from, to)
     edit account = @accounts[holder.app]
