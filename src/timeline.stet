@@ -9,9 +9,26 @@ pub type AppIndex = Size
 // An app used something from `from` up to, but not including, `to`.
 pub data Span { app: AppIndex, from: Millis, to: Millis }
 
-// The time from one start of the phone to its next restart, or to the end of the run. Both lists
-// are in the order of `from`.
-pub data Session { start: Millis, end: Millis, wakes: List<Span>, sends: List<Span> }
+// The time from one start of the phone to its next restart, or to the end of the run.
+pub type Session {
+  pub readonly start: Millis,
+  pub readonly end: Millis,
+  pub readonly wakes: List<Span>,
+  pub readonly sends: List<Span>,
+}
+  // **Restarts.** Nothing reaches from one session into another.
+  claim @start <= @end and lie_within(@wakes, @start, @end) and lie_within(@sends, @start, @end)
+  claim are_in_order(@wakes) and are_in_order(@sends)
+
+pub spec fn lie_within(spans: [Span], start: Int, end: Int) -> Bool {
+  every span in spans { start <= span.from <= span.to <= end }
+}
+
+pub spec fn are_in_order(spans: [Span]) -> Bool {
+  every j in 0..spans.size {
+    every i in 0..j { spans[i].from <= spans[j].from }
+  }
+}
 
 pub data Timeline {
   apps: List<Name>,  // In the order that they were first charged.
@@ -25,22 +42,51 @@ data Request { since: Millis, payers: List<AppIndex> }
 
 // Builds a Timeline an event at a time.
 pub type Builder {
-  apps: List<Name> = [],
-  app_indexes: Map<Name, AppIndex> = Map(),
+  apps: Roster = Roster {},
   finished: List<Session> = [],
-  current: Session = empty_session(0),
-  requests: Map<(Name, Name), Request> = Map(),  // By who asked, and the tag.
   stray_releases: Size = 0,
+
+  // The rest is about the session that's under way.
+  start: Millis = 0,
+  now: Millis = 0,
+  wakes: List<Span> = [],
+  sends: List<Span> = [],
+  requests: Map<(Name, Name), Request> = Map(),  // By who asked, and the tag.
 }
+  claim @start <= @now and lie_within(@wakes, @start, @now) and lie_within(@sends, @start, @now)
+  claim every _, request in @requests { @start <= request.since <= @now }
 
 pub fn Builder.new() -> Builder { Builder {} }
 
-fn empty_session(at: Millis) -> Session { Session { start: at, end: at, wakes: [], sends: [] } }
-
 pub fn Builder.add(edit self, event: Event) {
-  require event.at >= @current.end
+  require event.at >= @now
 
-  @current.end = event.at
+  // **Restarts.** A restart closes the session at its own time, and leaves nothing outstanding.
+  claim if event.action is :restart {
+    @requests.is_empty()
+      and @wakes.is_empty()
+      and @sends.is_empty()
+      and @start == event.at
+      and @finished.last() is some(session)
+      and session.start == old @start
+      and session.end == event.at
+  }
+
+  // **On behalf.** A request or a transmission goes to the apps that it was for, and no others.
+  claim if event.action is :wake(work, tag) {
+    @requests.get((work.by, tag)) is some(request)
+      and request.since == event.at
+      and are_payers(request.payers, @apps.names, work)
+  }
+
+  claim if event.action is :sent(work, _) {
+    (old @sends).is_prefix_of(@sends)
+      and are_payers(@sends[(old @sends).size..].map(span => span.app), @apps.names, work)
+  }
+
+  claim (old @apps.names).is_prefix_of(@apps.names)
+
+  @now = event.at
   match event.action {
     :wake(work, tag) => @begin_request(work, tag)
     :release(by, tag) => if not @end_request(by, tag) { @stray_releases += 1 }
@@ -50,58 +96,74 @@ pub fn Builder.add(edit self, event: Event) {
   }
 }
 
+// Whether these are the apps that the work was for, or else just whoever did it.
+spec fn are_payers(apps: [Int], names: [Name], work: Work) -> Bool {
+  wanted = if work.on_behalf_of.size > 0 { work.on_behalf_of } else { [work.by] }
+  apps.size == wanted.size
+    and every i, app in apps { 0 <= app < names.size and names[app] == wanted[i] }
+}
+
 // Requests that are still outstanding count up to the last event.
 pub fn Builder.finish(take self) -> Timeline {
   @restart()
-  Timeline { apps: @apps, sessions: @finished, end: @current.end, stray_releases: @stray_releases }
+  Timeline { apps: @apps.names, sessions: @finished, end: @now, stray_releases: @stray_releases }
 }
 
 // A request that's made again replaces the first, which lets a service change whom it's for.
 fn Builder.begin_request(edit self, work: Work, tag: Name) {
   _ = @end_request(work.by, tag)
-  payers = @payers_of(work)
-  @requests[(work.by, tag)] = Request { since: @current.end, payers }
+  payers = @apps.indexes_of(work.payers())
+  @requests[(work.by, tag)] = Request { since: @now, payers }
 }
 
 // Returns false if there's no such request.
 fn Builder.end_request(edit self, by: Name, tag: Name) -> Bool {
   request = @requests.swap_remove((by, tag)) else return false
-  add_spans(edit @current.wakes, request.payers, request.since, @current.end)
+  add_spans(edit @wakes, request.payers, request.since, @now)
   true
 }
 
 // Any part of the transmission that came before the session began is left out.
 fn Builder.add_transmission(edit self, work: Work, length: Millis) {
-  payers = @payers_of(work)
-  add_spans(edit @current.sends, payers, max(@current.end - length, @current.start), @current.end)
+  payers = @apps.indexes_of(work.payers())
+  add_spans(edit @sends, payers, max(@now - length, @start), @now)
 }
 
 fn Builder.restart(edit self) {
-  var session = replace(edit @current, empty_session(@current.end))
-  for _, request in @requests {
-    add_spans(edit session.wakes, request.payers, request.since, session.end)
-  }
+  var wakes = replace(edit @wakes, []), sends = replace(edit @sends, [])
+  for _, request in @requests { add_spans(edit wakes, request.payers, request.since, @now) }
 
+  wakes.sort_by_int(span => span.from)
+  sends.sort_by_int(span => span.from)
+  @finished.push(Session { start: @start, end: @now, wakes, sends })
   @requests = Map()
-  session.wakes.sort_by_int(span => span.from)
-  session.sends.sort_by_int(span => span.from)
-  @finished.push(session)
-}
-
-fn Builder.payers_of(edit self, work: Work) -> List<AppIndex> {
-  var payers = List<AppIndex>()
-  for name in work.payers() { payers.push(@index_of(name)) }
-  payers
-}
-
-fn Builder.index_of(edit self, name: Name) -> AppIndex {
-  if @app_indexes.get(name) is some(index) { return index }
-  index = @apps.size
-  @apps.push(name)
-  @app_indexes[name] = index
-  index
+  @start = @now
 }
 
 fn add_spans(edit spans: List<Span>, payers: [AppIndex], from: Millis, to: Millis) {
+  claim spans == old spans + payers.map(app => Span { app, from, to })
+
   for app in payers { spans.push(Span { app, from, to }) }
+}
+
+// Numbers the apps.
+type Roster { names: List<Name> = [], indexes: Map<Name, AppIndex> = Map() }
+  claim every name, index in @indexes { index < @names.size and @names[index] == name }
+
+fn Roster.indexes_of(edit self, names: [Name]) -> List<AppIndex> {
+  claim result.size == names.size
+  claim every i, index in result { index < @names.size and @names[index] == names[i] }
+  claim (old @names).is_prefix_of(@names)
+
+  var indexes = List<AppIndex>()
+  for name in names { indexes.push(@index_of(name)) }
+  indexes
+}
+
+fn Roster.index_of(edit self, name: Name) -> AppIndex {
+  if @indexes.get(name) is some(index) { return index }
+  index = @names.size
+  @names.push(name)
+  @indexes[name] = index
+  index
 }
