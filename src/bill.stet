@@ -2,6 +2,8 @@
 //
 // At each moment, a layer's power is split evenly among the apps that need it. An app that is the
 // only one to need it would save it by doing nothing.
+part proofs/bill
+
 import ./model { Layer, Model, Resource }
 import ./timeline { AppIndex, Session, Span, Timeline }
 import ./units { Millis, Nanojoules }
@@ -34,14 +36,84 @@ pub type Bill {
 // An app that needs a layer, and when its use of the resource ends or ended.
 data Holder { app: AppIndex, busy_until: Millis }
 
+// ## What the model says
+// `without` is an app that's taken to have done nothing, or `nobody`.
+
+const nobody = -1
+
+spec fn is_needed(spans: [Span], linger: Int, without: Int, moment: Int) -> Bool {
+  any span in spans {
+    span.app != without and span.from <= moment < span.to + linger
+  }
+}
+
+spec fn time_needed(spans: [Span], linger: Int, without: Int, from: Int, to: Int) -> Int {
+  range_list(from, to).count(moment => is_needed(spans, linger, without, moment))
+}
+
+spec fn session_energy(session: Session, layer: Layer, without: Int) -> Int {
+  spans = if layer.resource is :processor { session.wakes } else { session.sends }
+  layer.power * time_needed(spans, layer.linger, without, session.start, session.end)
+}
+
+spec fn layer_energy(sessions: [Session], layer: Layer, without: Int) -> Int {
+  sessions.sum(session => session_energy(session, layer, without))
+}
+
+spec fn energy_above_idle(sessions: [Session], layers: [Layer], without: Int) -> Int {
+  layers.sum(layer => layer_energy(sessions, layer, without))
+}
+
+// ## The replay
+
 pub fn replay(timeline: Timeline, model: Model) -> Bill {
+  // **The total** is what the layers draw, counted a millisecond at a time.
+  claim result.idle == model.idle * timeline.end
+  claim result.total == result.idle + energy_above_idle(timeline.sessions, model.layers(), nobody)
+
+  // **A saving** is how much less that would be if the app had done nothing.
+  claim result.accounts.size == timeline.apps.size
+  claim every app, account in result.accounts {
+    result.total - account.saving
+      == result.idle + energy_above_idle(timeline.sessions, model.layers(), app)
+  }
+
   idle = model.idle * timeline.end
   var bill = Bill { total: idle, idle, accounts: List.filled(timeline.apps.size, Account {}) }
-  for layer in model.layers() {
-    for session in timeline.sessions { bill.charge_session(layer, session) }
+  layers = model.layers()
+  for at, layer in layers {
+    invariant bill.idle == idle and bill.accounts.size == timeline.apps.size
+    invariant every without: Int {
+      total_without(bill, without)
+        == idle + energy_above_idle(timeline.sessions, layers[..at], without)
+    }
+
+    bill.charge_layer(layer, timeline.sessions)
+  }
+
+  prove total_without(bill, nobody) == bill.total
+  prove every app, account in bill.accounts {
+    total_without(bill, app) == bill.total - account.saving
   }
 
   bill
+}
+
+fn Bill.charge_layer(edit self, layer: Layer, sessions: [Session]) {
+  claim @idle == old @idle and @accounts.size == old @accounts.size
+  claim every without: Int {
+    total_without(self, without)
+      == total_without(old self, without) + layer_energy(sessions, layer, without)
+  }
+
+  for at, session in sessions {
+    invariant every without: Int {
+      total_without(self, without)
+        == total_without(old self, without) + layer_energy(sessions[..at], layer, without)
+    }
+
+    @charge_session(layer, session)
+  }
 }
 
 fn spans_of(session: Session, resource: Resource) -> [Span] {
@@ -53,19 +125,49 @@ fn spans_of(session: Session, resource: Resource) -> [Span] {
 
 // Each session begins with no holders, so a restart cuts the radio's tail short too.
 fn Bill.charge_session(edit self, layer: Layer, session: Session) {
+  claim @idle == old @idle and @accounts.size == old @accounts.size
+  claim every without: Int {
+    total_without(self, without)
+      == total_without(old self, without) + session_energy(session, layer, without)
+  }
+
+  spans = spans_of(session, layer.resource)
   var holders = List<Holder>(), now = session.start
-  for span in spans_of(session, layer.resource) {
+  for at, span in spans {
+    invariant now == if at == 0 { session.start } else { spans[at - 1].from }
+    invariant are_listed_once(holders)
+    invariant stand_for(holders, spans[..at], layer.linger, now)
+    invariant every without: Int {
+      total_without(self, without)
+        == total_without(old self, without)
+          + layer.power * time_needed(spans, layer.linger, without, session.start, now)
+    }
+
+    proof time_needed_grows(spans, at, holders, layer.linger, session.start, now, span.from)
     @advance(layer, edit holders, now, span.from)
     now = span.from
     add_holder(edit holders, span)
   }
 
+  proof time_needed_grows(spans, spans.size, holders, layer.linger, session.start, now, session.end)
   @advance(layer, edit holders, now, session.end)
 }
 
 // An app is listed once, so it pays the same however many of its spans overlap. The list is in the
 // order of the apps.
 fn add_holder(edit holders: List<Holder>, span: Span) {
+  proved require are_listed_once(holders)
+  claim are_listed_once(holders)
+  claim every without: Int {
+    every linger: Int {
+      every moment: Int {
+        is_held(holders, linger, without, moment)
+          == (is_held(old holders, linger, without, moment)
+            or (span.app != without and moment < span.to + linger))
+      }
+    }
+  }
+
   at = holders.partition_point(holder => holder.app < span.app)
   if at < holders.size and holders[at].app == span.app {
     holders[at].busy_until = max(holders[at].busy_until, span.to)
@@ -76,11 +178,29 @@ fn add_holder(edit holders: List<Holder>, span: Span) {
 
 // Charges for a time in which no span begins, and drops the holders as they stop needing the layer.
 fn Bill.advance(edit self, layer: Layer, edit holders: List<Holder>, from: Millis, to: Millis) {
+  proved require are_listed_once(holders) and from <= to
+  claim @idle == old @idle and @accounts.size == old @accounts.size
+  claim are_listed_once(holders) and agree_from(holders, old holders, layer.linger, to)
+  claim every without: Int {
+    total_without(self, without)
+      == total_without(old self, without)
+        + layer.power * time_held(old holders, layer.linger, without, from, to)
+  }
+
   var now = from
   while now < to {
+    invariant from <= now <= to
+    invariant are_listed_once(holders) and agree_from(holders, old holders, layer.linger, now)
+    invariant every without: Int {
+      total_without(self, without)
+        == total_without(old self, without)
+          + layer.power * time_held(old holders, layer.linger, without, from, now)
+    }
+
     holders.retain(holder => holder.busy_until + layer.linger > now)
     first_to_leave = holders.min_by(holder => holder.busy_until) else return
     next = min(first_to_leave.busy_until + layer.linger, to)
+    proof time_held_grows(old holders, holders, layer, from, now, next)
     @charge(layer, holders, now, next)
     now = next
   }
@@ -88,12 +208,19 @@ fn Bill.advance(edit self, layer: Layer, edit holders: List<Holder>, from: Milli
 
 // Charges for a time during all of which these holders need the layer.
 fn Bill.charge(edit self, layer: Layer, holders: [Holder], from: Millis, to: Millis) {
-  proved require holders.size > 0 and from <= to
+  proved require holders.size > 0 and from <= to and are_listed_once(holders)
+  claim @idle == old @idle and @accounts.size == old @accounts.size
+  claim every without: Int {
+    total_without(self, without)
+      == total_without(old self, without)
+        + if has_other(holders, without) { layer.power * (to - from) } else { 0 }
+  }
 
   // Dividing the power, and not the energy, makes the rounding the same however time is cut up.
   even_part = layer.power / holders.size
   left_over = layer.power % holders.size
   for i, holder in holders {
+    invariant every app, account in @accounts { account.saving == (old @accounts)[app].saving }
     invariant @accounts.sum(account => exact_share(account))
       == (old @accounts).sum(account => exact_share(account))
         + (even_part * i + min(i, left_over)) * (to - from)
