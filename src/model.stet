@@ -29,10 +29,46 @@ pub fn never_rises(send: Microwatts, tail: [Stage]) -> Bool {
 pub type Resource = processor | radio
 pub data Layer { resource: Resource, power: Microwatts, linger: Size }
 
+// What the layers of a resource draw, `age` milliseconds after its last use ended. While it's in
+// use, the age is negative.
+spec fn layers_draw(layers: [Layer], resource: Resource, age: Int) -> Int {
+  layers.sum(layer => if layer.resource == resource and age < layer.linger {
+    layer.power
+  } else {
+    0
+  })
+}
+
+spec fn tail_draw(tail: [Stage], age: Int) -> Int {
+  stage = tail.first() else return 0
+  if age < stage.length { stage.power } else { tail_draw(tail[1..], age - stage.length) }
+}
+
 pub fn Model.layers(self) -> List<Layer> {
+  // Together, the layers draw just what the model says.
+  claim every age: Int {
+    layers_draw(result, :processor, age) == if age < 0 { @awake } else { 0 }
+  }
+
+  claim every age: Int {
+    layers_draw(result, :radio, age) == if age < 0 { @send } else { tail_draw(@tail, age) }
+  }
+
   var layers: List<Layer> = [Layer { resource: :processor, power: @awake, linger: 0 }]
   var power = @send, linger = 0
-  for stage in @tail {
+  for at, stage in @tail {
+    invariant 0 <= linger <= at * units.max_millis
+      and power == if at == 0 { @send } else { @tail[at - 1].power }
+    invariant every age: Int {
+      layers_draw(layers, :processor, age) == if age < 0 { @awake } else { 0 }
+    }
+
+    invariant every age: Int {
+      layers_draw(layers, :radio, age)
+          + (if age < linger { power } else { tail_draw(@tail[at..], age - linger) })
+        == if age < 0 { @send } else { tail_draw(@tail, age) }
+    }
+
     layers.push(Layer { resource: :radio, power: power - stage.power, linger })
     power = stage.power
     linger += stage.length
