@@ -82,18 +82,12 @@ pub fn replay(timeline: Timeline, model: Model) -> Bill {
   var bill = Bill { total: idle, idle, accounts: List.filled(timeline.apps.size, Account {}) }
   layers = model.layers()
   for at, layer in layers {
-    invariant bill.idle == idle and bill.accounts.size == timeline.apps.size
     invariant every without: Int {
       total_without(bill, without)
         == idle + energy_above_idle(timeline.sessions, layers[..at], without)
     }
 
     bill.charge_layer(layer, timeline.sessions)
-  }
-
-  prove total_without(bill, nobody) == bill.total
-  prove every app, account in bill.accounts {
-    total_without(bill, app) == bill.total - account.saving
   }
 
   bill
@@ -106,14 +100,7 @@ fn Bill.charge_layer(edit self, layer: Layer, sessions: [Session]) {
       == total_without(old self, without) + layer_energy(sessions, layer, without)
   }
 
-  for at, session in sessions {
-    invariant every without: Int {
-      total_without(self, without)
-        == total_without(old self, without) + layer_energy(sessions[..at], layer, without)
-    }
-
-    @charge_session(layer, session)
-  }
+  for session in sessions { @charge_session(layer, session) }
 }
 
 fn spans_of(session: Session, resource: Resource) -> [Span] {
@@ -134,8 +121,7 @@ fn Bill.charge_session(edit self, layer: Layer, session: Session) {
   spans = spans_of(session, layer.resource)
   var holders = List<Holder>(), now = session.start
   for at, span in spans {
-    invariant now == if at == 0 { session.start } else { spans[at - 1].from }
-    invariant are_listed_once(holders)
+    // The holders are all that has to be remembered of the spans so far.
     invariant stand_for(holders, spans[..at], layer.linger, now)
     invariant every without: Int {
       total_without(self, without)
@@ -220,11 +206,9 @@ fn Bill.charge(edit self, layer: Layer, holders: [Holder], from: Millis, to: Mil
   even_part = layer.power / holders.size
   left_over = layer.power % holders.size
   for i, holder in holders {
-    invariant every app, account in @accounts { account.saving == (old @accounts)[app].saving }
     invariant @accounts.sum(account => exact_share(account))
       == (old @accounts).sum(account => exact_share(account))
         + (even_part * i + min(i, left_over)) * (to - from)
-    invariant every account in @accounts { account.saving <= exact_share(account) }
     invariant if holders.size == 1 and i == 1 {
       holders[0].app < @accounts.size
         and @accounts[holders[0].app].saving + layer.power * (to - from)

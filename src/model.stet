@@ -59,9 +59,6 @@ pub fn Model.layers(self) -> List<Layer> {
   for at, stage in @tail {
     invariant 0 <= linger <= at * units.max_millis
       and power == if at == 0 { @send } else { @tail[at - 1].power }
-    invariant every age: Int {
-      layers_draw(layers, :processor, age) == if age < 0 { @awake } else { 0 }
-    }
 
     invariant every age: Int {
       layers_draw(layers, :radio, age)

@@ -88,14 +88,7 @@ proof fn time_held_grows(
       == layer.power * time_held(all, layer.linger, without, from, now)
         + if has_other(left, without) { layer.power * (next - now) } else { 0 }
   } by {
-    prove every moment in now..next {
-      is_held(all, layer.linger, without, moment) == has_other(left, without)
-    }
-
     prove time_held(all, layer.linger, without, now, next)
       == if has_other(left, without) { next - now } else { 0 }
-    prove time_held(all, layer.linger, without, from, next)
-      == time_held(all, layer.linger, without, from, now)
-        + time_held(all, layer.linger, without, now, next)
   }
 }
