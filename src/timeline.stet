@@ -72,6 +72,11 @@ pub fn Builder.add(edit self, event: Event) {
       and session.end == event.at
   }
 
+  // Nothing else moves the edge of a session.
+  claim @now == event.at and (old @finished).is_prefix_of(@finished)
+  claim @finished.size == old @finished.size + if event.action is :restart { 1 } else { 0 }
+  claim event.action is :restart or @start == old @start
+
   // **On behalf.** A request or a transmission goes to the apps that it was for, and no others.
   claim if event.action is :wake(work, tag) {
     @requests.get((work.by, tag)) is some(request)
@@ -105,6 +110,11 @@ spec fn are_payers(apps: [Int], names: [Name], work: Work) -> Bool {
 
 // Requests that are still outstanding count up to the last event.
 pub fn Builder.finish(take self) -> Timeline {
+  claim result.apps == old @apps.names and result.end == old @now
+  claim result.sessions.size == old @finished.size + 1
+    and (old @finished).is_prefix_of(result.sessions)
+  claim result.sessions.last() is some(last) and last.start == old @start and last.end == old @now
+
   @restart()
   Timeline { apps: @apps.names, sessions: @finished, end: @now, stray_releases: @stray_releases }
 }
