@@ -55,3 +55,8 @@ test "a malformed event is refused" {
   )
   expect parse(line) fails :bad
 }
+
+test "a blank line, or one that isn't text, isn't a command" {
+  expect parse("") fails :unknown
+  expect parse([0xff, 0xfe]) fails :unknown
+}

@@ -56,6 +56,14 @@ test "at the quota of runs, an old one can still be opened" {
   expect state.open_run("run-0") succeeds
 }
 
+test "at the quota of models, an old one can still be replaced" {
+  var state = State {}
+  model = Model { idle: 1, awake: 1, send: 1, tail: [] }
+  for number in 0..10_000 { state.define_model("model-{number}", model) }
+  expect state.define_model("another", model) fails :full
+  expect state.define_model("model-0", model) succeeds
+}
+
 test "deleting a run leaves nothing of it, and all of a run with a longer name" {
   var state = with_run()
   for number in 1..=200 { state.record_line("{number} 0 SENT app-{number} 0") }
