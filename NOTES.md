@@ -19,8 +19,12 @@
 5. An event that the server confirmed is never lost, and one that's sent again never counts twice.
 
 ## Other rules
-- Shares are whole nanojoules. If a millisecond's cost doesn't divide evenly, the odd nanojoules go
-  one each to the apps that the run charged first.
+- Shares are whole nanojoules. Each millisecond, up to six costs are divided, each by itself:
+  staying awake, and each drop in the radio's power, from SEND through the stages of its tail to
+  nothing. If one doesn't divide evenly among the apps that need it, its odd nanojoules go one each
+  to those of them that the run charged first. That's so even if the costs would divide evenly
+  together, and the same apps get the odd ones every time. A share differs from the even split by
+  less than 1 nJ for each cost that the app needs in each millisecond, so by less than 6 µW.
 - Events with the same time take effect in the order of their numbers.
 - Sending doesn't keep the phone awake. Only a request does.
 - Names are case-sensitive, and the server doesn't know which of them are services.

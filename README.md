@@ -44,7 +44,7 @@ Connect with a tool such as `nc 127.0.0.1 7000`. You send the lines marked `>`.
     SAVING maps 4.6
     SAVING mail 2.7
 
-Energy is in joules, and isn't rounded. Mail's share is 4.55 J, but removing it would save only
+Energy is in joules, to the nanojoule. Mail's share is 4.55 J, but removing it would save only
 2.7 J, since maps needed the phone and the radio for some of the same time.
 
 ## How the energy is divided
@@ -53,7 +53,8 @@ requests each has. The radio is split by level: an app needs the power that the 
 drawing if that app were alone, and each milliwatt is split evenly among those that need it. So an
 app that sends during another's tail shares the tail, and pays alone for what it adds. (This is the
 Shapley value.) A saving is the total, less the total without that app's requests and transmissions.
-Work for several apps would still be done for the others.
+Work for several apps would still be done for the others. Totals and savings are exact. Shares are
+whole nanojoules, which moves each by less than 6 nJ a millisecond, as NOTES.md describes.
 
 ## The protocol
 A request is a line of words, and each gets a reply, in order. You needn't wait for one before you

@@ -27,6 +27,22 @@ test "the odd nanojoules go to the apps that were charged first" {
   expect bill.accounts.map(account => account.awake) == [340, 330, 330]
 }
 
+test "each of the radio's layers is rounded by itself, even if their sum would divide evenly" {
+  model = model_of("IDLE 0 AWAKE 0 SEND 0.002 TAIL 0.001 10")
+  bill = replay(timeline_of(["1000 SENT s 1000 FOR a b"]), model)
+  expect bill.accounts == [Account { sending: 2000 }, Account {}]
+}
+
+test "at worst, rounding moves nearly six nanojoules a millisecond to the first app" {
+  tail = "TAIL 0.004 1 TAIL 0.003 1 TAIL 0.002 1 TAIL 0.001 1"
+  apps = List.filled_by(1000, i => "{i}").join(" ")
+  run = timeline_of(["0 WAKE s x FOR {apps}", "1000 SENT s 1000 FOR {apps}"])
+  bill = replay(run, model_of("IDLE 0 AWAKE 0.001 SEND 0.005 {tail}"))
+
+  // An even split would be 6 each.
+  expect bill.total == 6000 and bill.accounts[0] == Account { awake: 1000, sending: 5000 }
+}
+
 test "a lone transmission pays for its whole tail" {
   expect bill_for(["10 SENT a 10", "999 TICK"]).accounts
     == [Account { sending: 10_000, tail: 50_000, saving: 60_000 }]

@@ -4,10 +4,10 @@
 import ./bill
 import ./helpers { model_of, timeline_of }
 
-type App = a | b | c
+type App = a | b | c | d | e
 type Tag = x | y
 type Small = Int where 0 <= it <= 6
-type Apps = List<App> where it.size <= 3
+type Apps = List<App> where it.size <= 5
 
 type Deed =
   | wake(by: App, tag: Tag, on_behalf_of: Apps)
@@ -25,8 +25,10 @@ data Phone { idle: Small, awake: Small, last_drop: Small, drops: Drops }
 // The radio's power once `stage` of the drops have happened.
 fn Phone.radio(self, stage: Int) -> Int { @last_drop + @drops[stage..].sum(drop => drop.0) }
 
-// What the phone draws above idle.
-data Draw { processor: Int, radio: Int, is_sending: Bool }
+// What the phone draws above idle. The radio's stage is 0 while it sends, and none once it's off.
+data Draw { processor: Int, radio: Int, stage: Int? }
+
+fn Draw.is_sending(self) -> Bool { @stage == 0 }
 
 // What the phone would draw during the millisecond `now`, if only these apps did anything.
 fn Phone.draw(self, steps: [Step], active: [App], now: Int) -> Draw {
@@ -54,25 +56,26 @@ fn Phone.draw(self, steps: [Step], active: [App], now: Int) -> Draw {
     }
   }
 
-  radio = if is_sending {
-    @radio(0)
-  } else if last_send is some(end) {
-    @lingering(now - end)
-  } else {
+  stage: Int? = if is_sending {
     0
+  } else if last_send is some(end) {
+    @tail_stage(now - end)
+  } else {
+    none
   }
 
-  Draw { processor: if held.is_empty() { 0 } else { @awake }, radio, is_sending }
+  radio = stage.map(drops => @radio(drops)) else 0
+  Draw { processor: if held.is_empty() { 0 } else { @awake }, radio, stage }
 }
 
-fn Phone.lingering(self, since_send: Int) -> Int {
+fn Phone.tail_stage(self, since_send: Int) -> Int? {
   var left = since_send
   for stage, (_, length) in @drops {
-    if left < length { return @radio(stage + 1) }
+    if left < length { return stage + 1 }
     left -= length
   }
 
-  0
+  none
 }
 
 fn is_wanted(by: App, on_behalf_of: [App], active: [App]) -> Bool {
@@ -89,27 +92,80 @@ fn Phone.energy(self, steps: [Step], active: [App]) -> Int {
   energy
 }
 
-// Six times the app's fair share, as (awake, sending, tail). That share is what the app adds to the
-// draw, averaged over the six orders in which three apps can be switched on.
-fn Phone.six_shares(self, steps: [Step], app: App) -> (Int, Int, Int) {
-  [first, second] = App.all.filter(other => other != app) else panic("there are three apps")
-  earlier_apps: List<List<App>> = [[], [], [first], [second], [first, second], [second, first]]
-  var awake = 0, sending = 0, tail = 0
+data Share { awake: Int = 0, sending: Int = 0, tail: Int = 0 }
+
+fn Share.add_radio(edit self, energy: Int, is_sending: Bool) {
+  if is_sending { @sending += energy } else { @tail += energy }
+}
+
+// The number of orders in which the five apps can be switched on.
+const orders = 120
+
+fn factorial(n: Int) -> Int {
+  if n <= 1 { 1 } else { n * factorial(n - 1) }
+}
+
+// Each app's fair share, times `orders`. That share is what the app adds to the draw, averaged over
+// those orders. A group of apps is a number with a bit for each of them.
+fn Phone.fair_shares(self, steps: [Step]) -> List<Share> {
+  groups = List.filled_by(32, group => App.all.filter(app => ((group >> Int(app)) & 1) == 1))
+  var shares = List.filled(5, Share {})
   for now in 0..steps.sum(step => step.pause) {
-    is_sending = @draw(steps, [app], now).is_sending
-    for earlier in earlier_apps {
-      before = @draw(steps, earlier, now)
-      after = @draw(steps, earlier + [app], now)
-      awake += after.processor - before.processor
-      if is_sending {
-        sending += after.radio - before.radio
-      } else {
-        tail += after.radio - before.radio
+    draws = groups.map(active => @draw(steps, active, now))
+    for app in App.all {
+      alone = 1 << Int(app)
+      for group, earlier in groups {
+        if earlier.has(app) { continue }
+        times = factorial(earlier.size) * factorial(4 - earlier.size)
+        (before, after) = (draws[group], draws[group + alone])
+        edit share = shares[Int(app)]
+        share.awake += times * (after.processor - before.processor)
+        share.add_radio(times * (after.radio - before.radio), draws[alone].is_sending())
       }
     }
   }
 
-  (awake, sending, tail)
+  shares
+}
+
+// Each app's share in whole nanojoules, as NOTES.md has it. Each cost is dealt out like cards.
+fn Phone.dealt_shares(self, steps: [Step]) -> List<Share> {
+  order = charged_apps(steps)
+  radio_costs = @drops.map(drop => Int(drop.0)) + [@last_drop]
+  var shares = List.filled(5, Share {})
+  for now in 0..steps.sum(step => step.pause) {
+    alone = App.all.map(app => @draw(steps, [app], now))
+    awake = order.filter(app => alone[Int(app)].processor > 0)
+    for app in deal(@awake, awake) { shares[Int(app)].awake += 1 }
+
+    for drop, cost in radio_costs {
+      needing = order.filter(app => alone[Int(app)].stage is some(stage) and stage <= drop)
+      for app in deal(cost, needing) { shares[Int(app)].add_radio(1, alone[Int(app)].is_sending()) }
+    }
+  }
+
+  shares
+}
+
+// Returns who pays each nanojoule.
+fn deal(cost: Int, apps: [App]) -> List<App> {
+  if apps.is_empty() { [] } else { List.filled_by(cost, i => apps[i % apps.size]) }
+}
+
+// In the order that the run first charged them.
+fn charged_apps(steps: [Step]) -> List<App> {
+  var apps = List<App>()
+  for step in steps {
+    match step.deed {
+      :wake(by, _, others) | :sent(by, _, others) => {
+        if others.is_empty() { _ = apps.push_unique(by) }
+        for app in others { _ = apps.push_unique(app) }
+      }
+      :release(_, _) | :restart => {}
+    }
+  }
+
+  apps
 }
 
 // ## The same run, through the real code
@@ -124,7 +180,7 @@ fn Phone.model_text(self, scale: Int) -> Text {
   text
 }
 
-fn milliwatts(microwatts: Int) -> Text { "0.{microwatts.zero_pad(3)}" }
+fn milliwatts(microwatts: Int) -> Text { "{microwatts / 1000}.{(microwatts % 1000).zero_pad(3)}" }
 
 fn lines_of(steps: [Step]) -> List<Text> {
   var time = 0, lines = List<Text>()
@@ -172,11 +228,41 @@ test "a saving is what a plain phone saves without the app" (phone: Phone, steps
   }
 }
 
-// At six times the power, nothing is rounded.
+fn share_of(account: bill.Account) -> Share {
+  Share { awake: account.awake, sending: account.sending, tail: account.tail }
+}
+
+// At `orders` times the power, nothing is rounded.
 test "a share is what the app adds, averaged over every order" (phone: Phone, steps: Steps) {
-  (_, accounts) = real_bill(phone, steps, 6)
-  for at, app in App.all {
+  (_, accounts) = real_bill(phone, steps, orders)
+  expect accounts.map(share_of) == phone.fair_shares(steps)
+}
+
+test "each cost's odd nanojoules go to the apps that were charged first" (
+  phone: Phone,
+  steps: Steps,
+) {
+  (_, accounts) = real_bill(phone, steps, 1)
+  expect accounts.map(share_of) == phone.dealt_shares(steps)
+}
+
+test "rounding moves a share by under a nanojoule for each cost, each millisecond" (
+  phone: Phone,
+  steps: Steps,
+) {
+  (_, accounts) = real_bill(phone, steps, 1)
+  for at, fair in phone.fair_shares(steps) {
+    var awake_ms = 0, radio_ms = 0
+    for now in 0..steps.sum(step => step.pause) {
+      alone = phone.draw(steps, [App.all[at]], now)
+      if alone.processor > 0 { awake_ms += 1 }
+      if alone.radio > 0 { radio_ms += 1 }
+    }
+
     account = accounts[at]
-    expect (account.awake, account.sending, account.tail) == phone.six_shares(steps, app)
+    awake_error = orders * account.awake - fair.awake
+    radio_error = orders * (account.sending + account.tail) - (fair.sending + fair.tail)
+    expect awake_error.abs() <= (orders - 1) * awake_ms
+    expect radio_error.abs() <= (orders - 1) * radio_ms * (phone.drops.size + 1)
   }
 }
