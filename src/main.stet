@@ -29,13 +29,16 @@ fn run_listener(address: net.Address) {
   if not has_listened { tasks.quit(1) }
 }
 
-// The exit code is 2 for a bad option, 3 if the data is in use, 4 if it's damaged, and 1 for any
-// other failure.
-fn main() {
-  system.private_file_modes()  // so that this machine's other users can't read what it saves
-  options = cli.read<Options>("awake")
+fn serve(options: Options) {
   data: Path = options.data?.path() else "data"
   with saved_state.Store = saved_state_disk.open_in(database, data) {
     database.upkeep().run(() => run_listener(options.listen))
   }
+}
+
+// The exit code is 2 for a bad option, 3 if the data is in use, 4 if it's damaged, and 1 for any
+// other failure.
+fn main() {
+  system.private_file_modes()  // so that this machine's other users can't read what it saves
+  serve(cli.read<Options>("awake"))
 }

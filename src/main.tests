@@ -1,14 +1,15 @@
 // These tests run the real main on a simulated network, disk and clock.
 import tasks
 import server/scenarios { checkpoint, power_loss, send_sigterm, set_disk_fault, start, write_bytes }
+import server/slots
 
 with scenarios
 
 const pixel = "MODEL pixel IDLE 5 AWAKE 100 SEND 1000 TAIL 600 5000 TAIL 200 10000"
 
-fn with_server(scenario: fn()) {
-  scenarios.run(main, settings: ["--listen", "127.0.0.1:8090"], scenario)
-}
+const listen: [Str] = ["--listen", "127.0.0.1:8090"]
+
+fn with_server(scenario: fn()) { scenarios.run(main, settings: listen, scenario) }
 
 // Sends lines on the named connection, which stays open. Returns the replies, which are empty if
 // there weren't any.
@@ -222,4 +223,43 @@ test "a run that's deleted during a write and a report is seen whole or not at a
     expect deleted == "OK"
     expect send("team", "OPEN r\nSAVINGS r pixel").ends_with("TOTAL 0")
   })
+}
+
+// ## Overload
+
+test "a report that finds no slot for a minute is refused, and the connection goes on" {
+  scenarios.run(() => serve_beside_slow_reports(2, 90s), settings: listen, () => {
+    expect send("team", "{pixel}\nOPEN r\n1 1000 TICK") == "OK\nOK 0 0\nOK 1"
+    expect write_bytes("team", "2 1000 TICK\nSHARES r pixel\n", 1s).bytes() == "OK 2\n"
+    expect send("phone", "OPEN r\n3 1000 TICK") == "OK 2 1000\nOK 3"
+    expect write_bytes("team", "", 58s).bytes() == ""
+    expect write_bytes("team", "", 3s).bytes() == "ERR busy\n"
+
+    // The next one waits, and gets a slot as soon as one is free.
+    reply = write_bytes("team", "SHARES r pixel\n", 35s)
+    expect reply.bytes().ends_with("IDLE 0.005\n")
+  })
+}
+
+test "one long report doesn't hold up another" {
+  scenarios.run(() => serve_beside_slow_reports(1, 90s), settings: listen, () => {
+    expect send("team", "{pixel}\nOPEN r\n1 1000 TICK\nSHARES r pixel").ends_with("IDLE 0.005")
+  })
+}
+
+// Work takes no time in a scene, so this holds the slots that `count` long reports would. It can't
+// call main, which would get slots of its own.
+fn serve_beside_slow_reports(count: Size, time: Duration) -> u8 {
+  _ = tasks.all(
+    () => tasks.map_index(count, _ => hold_slot(time)),
+    () => serve(cli.read<Options>("awake")),
+  ) catch e {
+    panic("the server didn't start: {e}")
+  }
+
+  0
+}
+
+fn hold_slot(time: Duration) {
+  _ = slots.run_when_free("reports", () => 2, 1s, () => tasks.sleep(time))
 }
