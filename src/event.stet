@@ -14,6 +14,18 @@ pub type Action =
 
 pub data Event { at: Millis, action: Action }
 
+// A wake request is known by who made it, and its tag.
+pub type RequestKey = (Name, Name)
+
+// The request that an action makes, replaces or releases.
+pub spec fn request_key(action: Action) -> RequestKey? {
+  match action {
+    :wake(work, tag) => (work.by, tag)
+    :release(by, tag) => (by, tag)
+    :sent(_, _) | :restart | :tick => none
+  }
+}
+
 // A phone numbers the events of a run from 1, so that it can safely send them again.
 pub type EventNumber = Int where it >= 1
 pub data Numbered { number: EventNumber, event: Event }

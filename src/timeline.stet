@@ -1,6 +1,6 @@
 // Turns a run's events into the times during which each app was using the phone. This decides who
 // pays for a piece of work, and when a request ends. It knows nothing of power.
-import ./event { Event, Work }
+import ./event { Event, RequestKey, Work, request_key }
 import ./units { Millis, Name }
 
 // A position in a Timeline's `apps`.
@@ -51,7 +51,7 @@ pub type Builder {
   now: Millis = 0,
   wakes: List<Span> = [],
   sends: List<Span> = [],
-  requests: Map<(Name, Name), Request> = Map(),  // By who asked, and the tag.
+  requests: Map<RequestKey, Request> = Map(),
 }
   claim @start <= @now and lie_within(@wakes, @start, @now) and lie_within(@sends, @start, @now)
   claim every _, request in @requests { @start <= request.since <= @now }
@@ -91,6 +91,30 @@ pub fn Builder.add(edit self, event: Event) {
 
   claim (old @apps.names).is_prefix_of(@apps.names)
 
+  // **Requests.** One that's released or replaced becomes a span for each of its apps. The others
+  // go on, and a restart makes spans of them all.
+  claim if event.action is :restart {
+    @finished.last() is some(session) and closes(session, old self)
+  } else if request_key(event.action) is some(key) and (old @requests).get(key) is some(request) {
+    @wakes == old @wakes + spans_for(request.payers, request.since, event.at)
+  } else {
+    @wakes == old @wakes
+  }
+
+  claim if event.action is :release(by, tag) { not @requests.has((by, tag)) }
+  claim event.action is :restart or every key: RequestKey {
+    request_key(event.action) == key or @requests.get(key) == (old @requests).get(key)
+  }
+
+  // **Transmissions.** One ends at its event, and reaches back as far as its session allows.
+  claim if event.action is :sent(_, length) {
+    every span in @sends[(old @sends).size..] {
+      span.from == max(event.at - length, @start) and span.to == event.at
+    }
+  } else {
+    event.action is :restart or @sends == old @sends
+  }
+
   @now = event.at
   match event.action {
     :wake(work, tag) => @begin_request(work, tag)
@@ -108,12 +132,28 @@ spec fn are_payers(apps: [Int], names: [Name], work: Work) -> Bool {
     and every i, app in apps { 0 <= app < names.size and names[app] == wanted[i] }
 }
 
+spec fn spans_for(apps: [AppIndex], from: Millis, to: Millis) -> [Span] {
+  apps.map(app => Span { app, from, to })
+}
+
+// Whether the session has just the builder's spans, and its outstanding requests up to the end.
+spec fn closes(session: Session, builder: Builder) -> Bool {
+  is_permutation(session.sends, builder.sends) and every span: Span {
+    session.wakes.has(span)
+      == (builder.wakes.has(span)
+        or (span.to == session.end and any _, request in builder.requests {
+          span.from == request.since and request.payers.has(span.app)
+        }))
+  }
+}
+
 // Requests that are still outstanding count up to the last event.
 pub fn Builder.finish(take self) -> Timeline {
   claim result.apps == old @apps.names and result.end == old @now
   claim result.sessions.size == old @finished.size + 1
     and (old @finished).is_prefix_of(result.sessions)
   claim result.sessions.last() is some(last) and last.start == old @start and last.end == old @now
+  claim result.sessions.last() is some(last) and closes(last, old self)
 
   @restart()
   Timeline { apps: @apps.names, sessions: @finished, end: @now, stray_releases: @stray_releases }
@@ -140,8 +180,20 @@ fn Builder.add_transmission(edit self, work: Work, length: Millis) {
 }
 
 fn Builder.restart(edit self) {
+  claim @finished.last() is some(session) and closes(session, old self)
+
   var wakes = replace(edit @wakes, []), sends = replace(edit @sends, [])
-  for _, request in @requests { add_spans(edit wakes, request.payers, request.since, @now) }
+  for _, request in @requests {
+    invariant every span: Span {
+      wakes.has(span)
+        == ((old @wakes).has(span)
+          or (span.to == @now and any key, done in @requests {
+            not _rest.has(key) and span.from == done.since and done.payers.has(span.app)
+          }))
+    }
+
+    add_spans(edit wakes, request.payers, request.since, @now)
+  }
 
   wakes.sort_by_int(span => span.from)
   sends.sort_by_int(span => span.from)
@@ -151,7 +203,11 @@ fn Builder.restart(edit self) {
 }
 
 fn add_spans(edit spans: List<Span>, payers: [AppIndex], from: Millis, to: Millis) {
-  claim spans == old spans + payers.map(app => Span { app, from, to })
+  claim spans == old spans + spans_for(payers, from, to)
+  claim every span: Span {
+    spans.has(span)
+      == ((old spans).has(span) or (payers.has(span.app) and span.from == from and span.to == to))
+  }
 
   for app in payers { spans.push(Span { app, from, to }) }
 }
