@@ -1,6 +1,9 @@
 // Turns a run's events into the times during which each app was using the phone. This decides who
 // pays for a piece of work, and when a request ends. It knows nothing of power.
+part proofs/timeline
+
 import ./event { Event, RequestKey, Work, request_key }
+import ./history { Boot, Use }
 import ./units { Millis, Name }
 
 // A position in a Timeline's `apps`.
@@ -30,11 +33,56 @@ pub spec fn are_in_order(spans: [Span]) -> Bool {
   }
 }
 
-pub data Timeline {
-  apps: List<Name>,  // In the order that they were first charged.
-  sessions: List<Session>,
-  end: Millis,
-  stray_releases: Size,  // The releases that found no request to end.
+pub type Timeline {
+  pub readonly apps: List<Name>,  // In the order that they were first charged.
+  pub readonly sessions: List<Session>,
+  pub readonly end: Millis,
+  pub readonly stray_releases: Size,            // The releases that found no request to end.
+  pub readonly events: ProofOnly<List<Event>>,  // What it was built from.
+}
+  // **On behalf.** It lists just the apps that some work was for, each once.
+  claim lists_charged(@apps, @events) and are_distinct(@apps)
+  // It has a session for each boot, whose spans are just that boot's requests and transmissions.
+  claim tell(@sessions, @apps, history.boots(@events))
+  claim @end == history.latest_boot(@events).end
+
+spec fn lists_charged(apps: [Name], events: [Event]) -> Bool {
+  every app: Name {
+    apps.has(app) == any event in events { history.charges(event, app) }
+  }
+}
+
+pub spec fn are_distinct(apps: [Name]) -> Bool {
+  every j in 0..apps.size {
+    every i in 0..j { apps[i] != apps[j] }
+  }
+}
+
+spec fn tell(sessions: [Session], apps: [Name], boots: [Boot]) -> Bool {
+  sessions.size == boots.size and every i, session in sessions { tells(session, apps, boots[i]) }
+}
+
+spec fn tells(session: Session, apps: [Name], boot: Boot) -> Bool {
+  session.start == boot.start
+    and session.end == boot.end
+    and are_below(session.wakes, apps.size)
+    and are_below(session.sends, apps.size)
+    and (every use: Use {
+      shows(session.wakes, apps, use) == history.is_request(boot, use)
+    })
+    and (every use: Use {
+      shows(session.sends, apps, use) == history.is_transmission(boot, use)
+    })
+}
+
+pub spec fn are_below(spans: [Span], apps: Int) -> Bool {
+  every span in spans { span.app < apps }
+}
+
+spec fn shows(spans: [Span], apps: [Name], use: Use) -> Bool {
+  any span in spans {
+    apps.get(span.app) == use.app and span.from == use.from and span.to == use.to
+  }
 }
 
 // A wake request that hasn't ended yet.
@@ -45,6 +93,7 @@ pub type Builder {
   apps: Roster = Roster {},
   finished: List<Session> = [],
   stray_releases: Size = 0,
+  pub readonly events: ProofOnly<List<Event>> = proof_only([]),  // All that it has been given.
 
   // The rest is about the session that's under way.
   start: Millis = 0,
@@ -55,11 +104,46 @@ pub type Builder {
 }
   claim @start <= @now and lie_within(@wakes, @start, @now) and lie_within(@sends, @start, @now)
   claim every _, request in @requests { @start <= request.since <= @now }
+  claim are_below(@wakes, @apps.names.size) and are_below(@sends, @apps.names.size)
+  claim every _, request in @requests {
+    every app in request.payers { app < @apps.names.size }
+  }
 
-pub fn Builder.new() -> Builder { Builder {} }
+// Whether the builder's spans and requests are those of its events.
+pub spec fn Builder.is_up_to_date(self) -> Bool {
+  opaque
+  lists_charged(@apps.names, @events)
+    and tell(@finished, @apps.names, history.past_boots(@events))
+    and @is_in(history.latest_boot(@events))
+}
+
+pub fn Builder.new() -> Builder {
+  claim result.events.size == 0 and result.is_up_to_date()
+
+  Builder {}
+}
 
 pub fn Builder.add(edit self, event: Event) {
+  proved require @is_up_to_date()
+  claim @events == old @events + [event] and @is_up_to_date()
+
+  spec before = self
+  @apply(event)
+  spec boot = history.latest_boot(@events)
+  proof one_more_event(boot.events, event)
+  proof if event.action is :restart {
+    closed_session_tells(before, boot, @finished[@finished.size - 1])
+  }
+
+  prove lists_charged(@apps.names, @events + [event])
+  prove tell(before.finished, @apps.names, history.past_boots(@events))
+  prove @is_in(history.latest_boot(@events + [event]))
+  @events = proof_only(@events + [event])
+}
+
+fn Builder.apply(edit self, event: Event) {
   require event.at >= @now
+  claim @events == old @events
 
   // **Restarts.** A restart closes the session at its own time, and leaves nothing outstanding.
   claim if event.action is :restart {
@@ -90,6 +174,9 @@ pub fn Builder.add(edit self, event: Event) {
   }
 
   claim (old @apps.names).is_prefix_of(@apps.names)
+  claim every app: Name {
+    @apps.names.has(app) == ((old @apps.names).has(app) or history.charges(event, app))
+  }
 
   // **Requests.** One that's released or replaced becomes a span for each of its apps. The others
   // go on, and a restart makes spans of them all.
@@ -149,14 +236,24 @@ spec fn closes(session: Session, builder: Builder) -> Bool {
 
 // Requests that are still outstanding count up to the last event.
 pub fn Builder.finish(take self) -> Timeline {
+  proved require @is_up_to_date()
+  claim result.events == old @events
   claim result.apps == old @apps.names and result.end == old @now
   claim result.sessions.size == old @finished.size + 1
     and (old @finished).is_prefix_of(result.sessions)
   claim result.sessions.last() is some(last) and last.start == old @start and last.end == old @now
   claim result.sessions.last() is some(last) and closes(last, old self)
 
+  spec before = self
   @restart()
-  Timeline { apps: @apps.names, sessions: @finished, end: @now, stray_releases: @stray_releases }
+  proof closed_session_tells(before, history.latest_boot(@events), @finished[@finished.size - 1])
+  Timeline {
+    apps: @apps.names,
+    sessions: @finished,
+    end: @now,
+    stray_releases: @stray_releases,
+    events: @events,
+  }
 }
 
 // A request that's made again replaces the first, which lets a service change whom it's for.
@@ -215,11 +312,15 @@ fn add_spans(edit spans: List<Span>, payers: [AppIndex], from: Millis, to: Milli
 // Numbers the apps.
 type Roster { names: List<Name> = [], indexes: Map<Name, AppIndex> = Map() }
   claim every name, index in @indexes { index < @names.size and @names[index] == name }
+  claim every index, name in @names { @indexes.get(name) == index }
 
 fn Roster.indexes_of(edit self, names: [Name]) -> List<AppIndex> {
   claim result.size == names.size
   claim every i, index in result { index < @names.size and @names[index] == names[i] }
   claim (old @names).is_prefix_of(@names)
+  claim every name: Name {
+    @names.has(name) == ((old @names).has(name) or names.has(name))
+  }
 
   var indexes = List<AppIndex>()
   for name in names { indexes.push(@index_of(name)) }

@@ -1,0 +1,101 @@
+// The terms and lemmas that connect the builder's steps to what the events mean.
+part of timeline
+
+// Whether this was a request that a later one of these events ended.
+spec fn has_ended(events: [Event], use: Use) -> Bool {
+  any i, event in events {
+    event.action is :wake(work, tag)
+      and history.is_for(work, use.app)
+      and use.from == event.at
+      and history.first_mention(events[i + 1..], (work.by, tag)) == use.to
+  }
+}
+
+// Whether this is a request that none of these events has ended.
+spec fn is_outstanding(events: [Event], key: RequestKey, app: Name, since: Int) -> Bool {
+  any i, event in events {
+    event.action is :wake(work, tag)
+      and (work.by, tag) == key
+      and history.is_for(work, app)
+      and since == event.at
+      and history.first_mention(events[i + 1..], key) is none
+  }
+}
+
+spec fn names_app(indexes: [AppIndex], apps: [Name], app: Name) -> Bool {
+  any index in indexes { apps.get(index) == app }
+}
+
+spec fn Builder.holds(self, key: RequestKey, app: Name, since: Int) -> Bool {
+  @requests.get(key) is some(request)
+    and request.since == since
+    and names_app(request.payers, @apps.names, app)
+}
+
+// Whether the session that's under way is this one, so far.
+spec fn Builder.is_in(self, boot: Boot) -> Bool {
+  @start == boot.start
+    and @now == boot.end
+    and (every use: Use {
+      shows(@sends, @apps.names, use) == history.is_transmission(boot, use)
+    })
+    and (every use: Use {
+      shows(@wakes, @apps.names, use) == has_ended(boot.events, use)
+    })
+    and every key: RequestKey {
+      every use: Use {
+        @holds(key, use.app, use.from) == is_outstanding(boot.events, key, use.app, use.from)
+      }
+    }
+}
+
+proof fn one_more_event(events: [Event], next: Event) {
+  claim every use: Use {
+    has_ended(events + [next], use)
+      == (has_ended(events, use)
+        or (request_key(next.action) is some(key)
+          and use.to == next.at
+          and is_outstanding(events, key, use.app, use.from)))
+  }
+
+  claim every key: RequestKey {
+    every use: Use {
+      is_outstanding(events + [next], key, use.app, use.from)
+        == if request_key(next.action) == key {
+          next.action is :wake(work, _) and history.is_for(work, use.app) and use.from == next.at
+        } else {
+          is_outstanding(events, key, use.app, use.from)
+        }
+    }
+  }
+}
+
+proof fn closed_session_tells(builder: Builder, boot: Boot, session: Session) {
+  require builder.is_in(boot) and closes(session, builder) and session.start == boot.start
+  claim tells(session, builder.apps.names, Boot { ..boot, end: session.end })
+
+  spec apps = builder.apps.names
+  prove every key: RequestKey {
+    every use: Use {
+      if builder.holds(key, use.app, use.from) and use.to == session.end {
+        shows(session.wakes, apps, use)
+      }
+    }
+  } by {
+    if builder.requests.get(key) is some(request)
+        and request.payers.first_where(app => apps.get(app) == use.app) is some(app) {
+      prove session.wakes.has(Span { app, from: request.since, to: session.end })
+    }
+  }
+
+  prove every use: Use {
+    shows(session.wakes, apps, use)
+      == (shows(builder.wakes, apps, use)
+        or (use.to == session.end
+          and any key: RequestKey { builder.holds(key, use.app, use.from) }))
+  }
+
+  prove every use: Use {
+    shows(session.wakes, apps, use) == history.is_request(Boot { ..boot, end: session.end }, use)
+  }
+}
