@@ -2,7 +2,7 @@
 //
 // At each moment, a layer's power is split evenly among the apps that need it. An app that is the
 // only one to need it would save it by doing nothing.
-part proofs/bill
+part proofs/bill, proofs/shares
 
 import ./model { Layer, Model, Resource }
 import ./timeline { AppIndex, Session, Span, Timeline }
@@ -51,9 +51,13 @@ spec fn time_needed(spans: [Span], linger: Int, without: Int, from: Int, to: Int
   range_list(from, to).count(moment => is_needed(spans, linger, without, moment))
 }
 
+spec fn spans_for(session: Session, layer: Layer) -> [Span] {
+  if layer.resource is :processor { session.wakes } else { session.sends }
+}
+
 spec fn session_energy(session: Session, layer: Layer, without: Int) -> Int {
-  spans = if layer.resource is :processor { session.wakes } else { session.sends }
-  layer.power * time_needed(spans, layer.linger, without, session.start, session.end)
+  layer.power
+    * time_needed(spans_for(session, layer), layer.linger, without, session.start, session.end)
 }
 
 spec fn layer_energy(sessions: [Session], layer: Layer, without: Int) -> Int {
@@ -62,6 +66,89 @@ spec fn layer_energy(sessions: [Session], layer: Layer, without: Int) -> Int {
 
 spec fn energy_above_idle(sessions: [Session], layers: [Layer], without: Int) -> Int {
   layers.sum(layer => layer_energy(sessions, layer, without))
+}
+
+// ## What each app owes
+// `apps` is the number of apps in the run.
+
+type Heading = awake | sending | tail
+
+spec fn entry(account: Account, heading: Heading) -> Int {
+  match heading {
+    :awake => account.awake
+    :sending => account.sending
+    :tail => account.tail
+  }
+}
+
+spec fn needs(spans: [Span], linger: Int, app: Int, moment: Int) -> Bool {
+  any span in spans { span.app == app and span.from <= moment < span.to + linger }
+}
+
+// How many of the first `apps` apps need a layer.
+spec fn sharers(spans: [Span], linger: Int, apps: Int, moment: Int) -> Int {
+  range_list(0, apps).count(app => needs(spans, linger, app, moment))
+}
+
+// One of `count` even portions of a power, where the first ones get the odd microwatts.
+spec fn portion(power: Int, count: Int, place: Int) -> Int {
+  if count <= 0 { return 0 }
+  power / count + if place < power % count { 1 } else { 0 }
+}
+
+spec fn power_owed(
+  spans: [Span],
+  layer: Layer,
+  apps: Int,
+  app: Int,
+  heading: Heading,
+  moment: Int,
+) -> Int {
+  is_under_heading = match heading {
+    :awake => layer.resource is :processor
+    :sending => layer.resource is :radio and needs(spans, 0, app, moment)
+    :tail => layer.resource is :radio and not needs(spans, 0, app, moment)
+  }
+
+  if not is_under_heading or not needs(spans, layer.linger, app, moment) { return 0 }
+  place = sharers(spans, layer.linger, app, moment)
+  portion(layer.power, sharers(spans, layer.linger, apps, moment), place)
+}
+
+spec fn energy_owed(
+  spans: [Span],
+  layer: Layer,
+  apps: Int,
+  app: Int,
+  heading: Heading,
+  from: Int,
+  to: Int,
+) -> Int {
+  range_list(from, to).sum(moment => power_owed(spans, layer, apps, app, heading, moment))
+}
+
+spec fn layer_owed(
+  sessions: [Session],
+  layer: Layer,
+  apps: Int,
+  app: Int,
+  heading: Heading,
+) -> Int {
+  sessions.sum(
+    session => energy_owed(
+      spans_for(session, layer),
+      layer,
+      apps,
+      app,
+      heading,
+      session.start,
+      session.end,
+    )
+  )
+}
+
+spec fn owed(sessions: [Session], layers: [Layer], apps: Int, app: Int, heading: Heading) -> Int {
+  layers.sum(layer => layer_owed(sessions, layer, apps, app, heading))
 }
 
 // ## The replay
@@ -78,6 +165,14 @@ pub fn replay(timeline: Timeline, model: Model) -> Bill {
       == result.idle + energy_above_idle(timeline.sessions, model.layers(), app)
   }
 
+  // **A share** is the app's portion of each layer, for each millisecond that it needs it.
+  claim every app, account in result.accounts {
+    every heading: Heading {
+      entry(account, heading)
+        == owed(timeline.sessions, model.layers(), timeline.apps.size, app, heading)
+    }
+  }
+
   idle = model.idle * timeline.end
   var bill = Bill { total: idle, idle, accounts: List.filled(timeline.apps.size, Account {}) }
   layers = model.layers()
@@ -85,6 +180,14 @@ pub fn replay(timeline: Timeline, model: Model) -> Bill {
     invariant every without: Int {
       total_without(bill, without)
         == idle + energy_above_idle(timeline.sessions, layers[..at], without)
+    }
+
+    invariant bill.accounts.size == timeline.apps.size
+    invariant every app, account in bill.accounts {
+      every heading: Heading {
+        entry(account, heading)
+          == owed(timeline.sessions, layers[..at], timeline.apps.size, app, heading)
+      }
     }
 
     bill.charge_layer(layer, timeline.sessions)
@@ -98,6 +201,14 @@ fn Bill.charge_layer(edit self, layer: Layer, sessions: [Session]) {
   claim every without: Int {
     total_without(self, without)
       == total_without(old self, without) + layer_energy(sessions, layer, without)
+  }
+
+  claim every app, account in @accounts {
+    every heading: Heading {
+      entry(account, heading)
+        == entry((old @accounts)[app], heading)
+          + layer_owed(sessions, layer, @accounts.size, app, heading)
+    }
   }
 
   for session in sessions { @charge_session(layer, session) }
@@ -118,6 +229,15 @@ fn Bill.charge_session(edit self, layer: Layer, session: Session) {
       == total_without(old self, without) + session_energy(session, layer, without)
   }
 
+  claim adds_dues(
+    old @accounts,
+    @accounts,
+    spans_for(session, layer),
+    layer,
+    session.start,
+    session.end,
+  )
+
   spans = spans_of(session, layer.resource)
   var holders = List<Holder>(), now = session.start
   for at, span in spans {
@@ -129,12 +249,18 @@ fn Bill.charge_session(edit self, layer: Layer, session: Session) {
           + layer.power * time_needed(spans, layer.linger, without, session.start, now)
     }
 
+    invariant need_alike_from(spans[..at], as_spans(holders), layer, now)
+    invariant adds_dues(old @accounts, @accounts, spans, layer, session.start, now)
+
+    prove every moment in now..span.from { need_alike(spans, spans[..at], layer, moment) }
+    proof dues_grow(spans, as_spans(holders), layer, @accounts.size, session.start, now, span.from)
     proof time_needed_grows(spans, at, holders, layer.linger, session.start, now, span.from)
     @advance(layer, edit holders, now, span.from)
     now = span.from
     add_holder(edit holders, span)
   }
 
+  proof dues_grow(spans, as_spans(holders), layer, @accounts.size, session.start, now, session.end)
   proof time_needed_grows(spans, spans.size, holders, layer.linger, session.start, now, session.end)
   @advance(layer, edit holders, now, session.end)
 }
@@ -150,6 +276,16 @@ fn add_holder(edit holders: List<Holder>, span: Span) {
         is_held(holders, linger, without, moment)
           == (is_held(old holders, linger, without, moment)
             or (span.app != without and moment < span.to + linger))
+      }
+    }
+  }
+
+  claim every app: Int {
+    every linger: Int {
+      every moment: Int {
+        needs(as_spans(holders), linger, app, moment)
+          == (needs(as_spans(old holders), linger, app, moment)
+            or (span.app == app and 0 <= moment < span.to + linger))
       }
     }
   }
@@ -173,6 +309,9 @@ fn Bill.advance(edit self, layer: Layer, edit holders: List<Holder>, from: Milli
         + layer.power * time_held(old holders, layer.linger, without, from, to)
   }
 
+  claim need_alike_from(as_spans(old holders), as_spans(holders), layer, to)
+  claim adds_dues(old @accounts, @accounts, as_spans(old holders), layer, from, to)
+
   var now = from
   while now < to {
     invariant from <= now <= to
@@ -183,10 +322,36 @@ fn Bill.advance(edit self, layer: Layer, edit holders: List<Holder>, from: Milli
           + layer.power * time_held(old holders, layer.linger, without, from, now)
     }
 
+    invariant need_alike_from(as_spans(old holders), as_spans(holders), layer, now)
+    invariant adds_dues(old @accounts, @accounts, as_spans(old holders), layer, from, now)
+
     holders.retain(holder => holder.busy_until + layer.linger > now)
-    first_to_leave = holders.min_by(holder => holder.busy_until) else return
+    prove need_alike_from(as_spans(old holders), as_spans(holders), layer, now)
+    first_to_leave = holders.min_by(holder => holder.busy_until) else {
+      proof dues_grow(
+        as_spans(old holders),
+        as_spans(holders),
+        layer,
+        @accounts.size,
+        from,
+        now,
+        to,
+      )
+      proof others_owe_nothing(holders, layer, @accounts.size, now, to)
+      return
+    }
+
     next = min(first_to_leave.busy_until + layer.linger, to)
     proof time_held_grows(old holders, holders, layer, from, now, next)
+    proof dues_grow(
+      as_spans(old holders),
+      as_spans(holders),
+      layer,
+      @accounts.size,
+      from,
+      now,
+      next,
+    )
     @charge(layer, holders, now, next)
     now = next
   }
@@ -195,12 +360,15 @@ fn Bill.advance(edit self, layer: Layer, edit holders: List<Holder>, from: Milli
 // Charges for a time during all of which these holders need the layer.
 fn Bill.charge(edit self, layer: Layer, holders: [Holder], from: Millis, to: Millis) {
   proved require holders.size > 0 and from <= to and are_listed_once(holders)
+  proved require every holder in holders { to <= holder.busy_until + layer.linger }
   claim @idle == old @idle and @accounts.size == old @accounts.size
   claim every without: Int {
     total_without(self, without)
       == total_without(old self, without)
         + if has_other(holders, without) { layer.power * (to - from) } else { 0 }
   }
+
+  claim adds_dues(old @accounts, @accounts, as_spans(holders), layer, from, to)
 
   // Dividing the power, and not the energy, makes the rounding the same however time is cut up.
   even_part = layer.power / holders.size
@@ -215,6 +383,25 @@ fn Bill.charge(edit self, layer: Layer, holders: [Holder], from: Millis, to: Mil
           <= exact_share(@accounts[holders[0].app])
     }
 
+    invariant @accounts.size == old @accounts.size
+    invariant every done in 0..i {
+      holders[done].app < @accounts.size and every heading: Heading {
+        entry(@accounts[holders[done].app], heading)
+          == entry((old @accounts)[holders[done].app], heading)
+            + portion(layer.power, holders.size, done) * time_under(
+              heading,
+              layer.resource,
+              holders[done],
+              from,
+              to,
+            )
+      }
+    }
+
+    invariant every app, account in @accounts {
+      is_listed(holders[..i], app) or account == (old @accounts)[app]
+    }
+
     power = if i < left_over { even_part + 1 } else { even_part }
     busy_until = holder.busy_until.clamp(from, to)
     edit account = @accounts[holder.app]
@@ -225,6 +412,17 @@ fn Bill.charge(edit self, layer: Layer, holders: [Holder], from: Millis, to: Mil
         account.tail += power * (to - busy_until)
       }
     }
+  }
+
+  proof others_owe_nothing(holders, layer, @accounts.size, from, to)
+  prove every i, holder in holders {
+    every heading: Heading {
+      energy_owed(as_spans(holders), layer, @accounts.size, holder.app, heading, from, to)
+        == portion(layer.power, holders.size, i)
+          * time_under(heading, layer.resource, holder, from, to)
+    }
+  } by {
+    holder_owes(holders, layer, @accounts.size, i, heading, from, to)
   }
 
   energy = layer.power * (to - from)
