@@ -6,7 +6,7 @@ part proofs/bill, proofs/shares
 
 import ./model { Layer, Model, Resource }
 import ./timeline { AppIndex, Session, Span, Timeline }
-import ./units { Millis, Nanojoules }
+import ./units { Microwatts, Millis, Nanojoules }
 
 pub data Account {
   awake: Nanojoules = 0,
@@ -151,6 +151,22 @@ spec fn owed(sessions: [Session], layers: [Layer], apps: Int, app: Int, heading:
   layers.sum(layer => layer_owed(sessions, layer, apps, app, heading))
 }
 
+// **Rounding.** A portion is less than a microwatt away from an even split.
+pub proof fn portions_are_even(power: Microwatts, count: Size, place: Size) {
+  require place < count
+  claim -count < portion(power, count, place) * count - power < count
+}
+
+// What the layers would draw if only this app did anything. It doesn't use the rule for sharing.
+spec fn energy_alone(sessions: [Session], layers: [Layer], app: Int) -> Int {
+  layers.sum(layer => sessions.sum(session => session_alone(session, layer, app)))
+}
+
+spec fn session_alone(session: Session, layer: Layer, app: Int) -> Int {
+  own = spans_for(session, layer).filter(span => span.app == app)
+  layer.power * time_needed(own, layer.linger, nobody, session.start, session.end)
+}
+
 // ## The replay
 
 pub fn replay(timeline: Timeline, model: Model) -> Bill {
@@ -171,6 +187,17 @@ pub fn replay(timeline: Timeline, model: Model) -> Bill {
       entry(account, heading)
         == owed(timeline.sessions, model.layers(), timeline.apps.size, app, heading)
     }
+  }
+
+  // No app pays more than it would have cost by itself, so none pays for a time when it did
+  // nothing.
+  claim every app, account in result.accounts {
+    exact_share(account) <= energy_alone(timeline.sessions, model.layers(), app)
+  } by {
+    owes_at_most_its_own(timeline.sessions, model.layers(), timeline.apps.size, app)
+    prove account.awake == entry(account, :awake)
+      and account.sending == entry(account, :sending)
+      and account.tail == entry(account, :tail)
   }
 
   idle = model.idle * timeline.end

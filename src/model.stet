@@ -44,6 +44,11 @@ spec fn tail_draw(tail: [Stage], age: Int) -> Int {
   if age < stage.length { stage.power } else { tail_draw(tail[1..], age - stage.length) }
 }
 
+// The radio's power after this many drops.
+spec fn radio_power(model: Model, drops: Int) -> Int {
+  if drops == 0 { model.send } else { model.tail.get(drops - 1)?.power else 0 }
+}
+
 pub fn Model.layers(self) -> List<Layer> {
   // Together, the layers draw just what the model says.
   claim every age: Int {
@@ -52,6 +57,12 @@ pub fn Model.layers(self) -> List<Layer> {
 
   claim every age: Int {
     layers_draw(result, :radio, age) == if age < 0 { @send } else { tail_draw(@tail, age) }
+  }
+
+  // Shares are rounded a layer at a time. The processor has one, and the radio one for each drop.
+  claim result.size == @tail.size + 2 and result[0].power == @awake
+  claim every drop in 0..=@tail.size {
+    result[drop + 1].power == radio_power(self, drop) - radio_power(self, drop + 1)
   }
 
   var layers: List<Layer> = [Layer { resource: :processor, power: @awake, linger: 0 }]

@@ -159,3 +159,70 @@ proof fn others_owe_nothing(holders: [Holder], layer: Layer, apps: Size, from: M
     }
   }
 }
+
+proof fn owes_at_most_its_own(sessions: [Session], layers: [Layer], apps: Int, app: Int) {
+  claim owed(sessions, layers, apps, app, :awake)
+      + owed(sessions, layers, apps, app, :sending)
+      + owed(sessions, layers, apps, app, :tail)
+    <= energy_alone(sessions, layers, app)
+
+  prove every layer in layers {
+    layer_owed(sessions, layer, apps, app, :awake)
+        + layer_owed(sessions, layer, apps, app, :sending)
+        + layer_owed(sessions, layer, apps, app, :tail)
+      <= sessions.sum(session => session_alone(session, layer, app))
+  } by {
+    prove every session in sessions {
+      whole_energy_owed(spans_for(session, layer), layer, apps, app, session.start, session.end)
+        <= session_alone(session, layer, app)
+    } by {
+      owes_at_most_the_layer(
+        spans_for(session, layer),
+        layer,
+        apps,
+        app,
+        session.start,
+        session.end,
+      )
+    }
+  }
+}
+
+spec fn whole_energy_owed(
+  spans: [Span],
+  layer: Layer,
+  apps: Int,
+  app: Int,
+  from: Int,
+  to: Int,
+) -> Int {
+  energy_owed(spans, layer, apps, app, :awake, from, to)
+    + energy_owed(spans, layer, apps, app, :sending, from, to)
+    + energy_owed(spans, layer, apps, app, :tail, from, to)
+}
+
+proof fn owes_at_most_the_layer(
+  spans: [Span],
+  layer: Layer,
+  apps: Int,
+  app: Int,
+  from: Int,
+  to: Int,
+) {
+  claim whole_energy_owed(spans, layer, apps, app, from, to)
+    <= layer.power
+      * time_needed(spans.filter(span => span.app == app), layer.linger, nobody, from, to)
+  decreases to - from
+
+  if from < to {
+    spec last = to - 1
+    owes_at_most_the_layer(spans, layer, apps, app, from, last)
+    prove needs(spans, layer.linger, app, last)
+      == is_needed(spans.filter(span => span.app == app), layer.linger, nobody, last)
+    prove portion(
+      layer.power,
+      sharers(spans, layer.linger, apps, last),
+      sharers(spans, layer.linger, app, last),
+    ) <= layer.power
+  }
+}
