@@ -50,6 +50,49 @@ pub State is saved_state.Stored {
     })
 
     tx.guard_rule("a saved event stays as it is for as long as its run exists", only_grows)
+
+    // Every change that the server can make keeps the pages in order, and loses no event.
+    if not tx.skips_proof {
+      proved require if before.is_valid() { after.is_valid() }
+      proved require if before.is_valid() { after.keeps_events_of(before) }
+    }
+  }
+}
+
+// ## What's saved
+
+spec fn State.event_count(self, name: Name) -> Int { @runs.row(name)?.events else 0 }
+
+// The event that a run has under this number.
+pub spec fn State.event(self, name: Name, number: Int) -> Event? {
+  if number < 1 or number > @event_count(name) { return none }
+  page = try @pages.row((name, (number - 1) / page_size))
+  page.events.get((number - 1) % page_size)
+}
+
+// A run's pages hold just as many events as it has, and all but the last are full.
+pub spec fn State.is_valid(self) -> Bool {
+  every name: Name {
+    every position: Int {
+      left = if position < 0 { 0 } else { @event_count(name) - position * page_size }
+      match @pages.row((name, position)) {
+        some(page) => left > 0 and page.events.size == min(left, page_size)
+        none => left <= 0
+      }
+    }
+  }
+}
+
+pub proof fn new_state_is_valid() { claim State {}.is_valid() }
+
+// **Never lost.** An event stays under its number for as long as its run exists.
+spec fn State.keeps_events_of(self, before: State) -> Bool {
+  every name: Name {
+    every number: EventNumber {
+      before.event(name, number) is none
+        or @runs.row(name) is none
+        or @event(name, number) == before.event(name, number)
+    }
   }
 }
 
@@ -71,6 +114,13 @@ pub fn State.all_runs(self) -> List<(Name, Run)> { @runs.all().to_list() }
 
 // Returns the run that has this name, and begins it if there's none.
 pub fn State.open_run(edit self, name: Name) -> Run {
+  claim if (old @runs).row(name) is some(run) {
+    succeeds and result == run and identical(self, old self)
+  }
+
+  claim if succeeds { @runs.row(name) == result }
+  claim every other: Name { @event_count(other) == (old self).event_count(other) }
+
   if @runs.get(name) is some(run) { return run }
   if @runs.size() >= max_runs { fail Rejection.full }
   @runs.insert(name, Run {})
@@ -78,6 +128,9 @@ pub fn State.open_run(edit self, name: Name) -> Run {
 }
 
 pub fn State.delete_run(edit self, name: Name) {
+  claim @runs.row(name) is none
+  claim every other: Name { other == name or @runs.row(other) == (old @runs).row(other) }
+
   if not @runs.has(name) { fail Rejection.missing }
   @runs.remove(name)
   _ = @pages.remove_range(:under(name))
@@ -86,6 +139,41 @@ pub fn State.delete_run(edit self, name: Name) {
 
 // Adds the run's next event. One that the run already has is accepted, and changes nothing.
 pub fn State.record(edit self, name: Name, numbered: Numbered) {
+  claim if fails { identical(self, old self) }
+
+  // **Once.** The same event is accepted again, and a different one with its number is refused.
+  claim if (old self).event(name, numbered.number) is some(saved) {
+    identical(self, old self)
+      and if saved == numbered.event { succeeds } else { fails Rejection.conflict }
+  }
+
+  // **The next event** is accepted just when its time doesn't go back, and the run has room for it.
+  claim if (old @runs).row(name) is some(run) and numbered.number > run.events {
+    succeeds
+        == (numbered.number == run.events + 1
+          and numbered.event.at >= run.end
+          and (old self).has_room(name, run, numbered.event))
+      and if succeeds {
+        @runs.row(name) is some(now)
+          and now.events == numbered.number
+          and now.end == numbered.event.at
+      }
+  }
+
+  // What's accepted is saved under its own number, and nothing else changes.
+  claim if (old self).is_valid() {
+    @is_valid() and if succeeds { @event(name, numbered.number) == numbered.event }
+  }
+
+  claim if (old self).is_valid() {
+    every run: Name {
+      every number: EventNumber {
+        (run == name and number == numbered.number)
+          or @event(run, number) == (old self).event(run, number)
+      }
+    }
+  }
+
   Numbered { number, event } = numbered
   run = @run(name)
   if number <= run.events {
@@ -97,7 +185,9 @@ pub fn State.record(edit self, name: Name, numbered: Numbered) {
   if event.at < run.end { fail Rejection.past }
 
   payers = event.payers()
-  new_apps = Set.of(payers.filter(app => not @apps.has((name, app))))
+  uncharged = payers.filter(app => not @apps.has((name, app)))
+  prove uncharged == payers.filter(app => @apps.row((name, app)) is none)
+  new_apps = Set.of(uncharged)
   apps = run.apps + new_apps.size
   weight = run.weight + max(payers.size, 1)
   if apps > max_apps_per_run or weight > max_run_weight { fail Rejection.full }
@@ -109,6 +199,13 @@ pub fn State.record(edit self, name: Name, numbered: Numbered) {
   }
 
   @runs.put(name, Run { events: number, end: event.at, apps, weight })
+}
+
+spec fn State.has_room(self, name: Name, run: Run, event: Event) -> Bool {
+  payers = event.payers()
+  new_apps = Set.of(payers.filter(app => @apps.row((name, app)) is none))
+  run.apps + new_apps.size <= max_apps_per_run
+    and run.weight + max(payers.size, 1) <= max_run_weight
 }
 
 fn State.saved_event(self, name: Name, number: EventNumber) -> Event {
