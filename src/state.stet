@@ -215,11 +215,34 @@ fn State.saved_event(self, name: Name, number: EventNumber) -> Event {
 }
 
 pub fn State.timeline(self, name: Name) -> Timeline {
-  if not @runs.has(name) { fail Rejection.missing }
+  claim fails == (@runs.row(name) is none)
+
+  // **Replay.** It's built from just the run's saved events, each once and in order.
+  claim if succeeds and @is_valid() {
+    result.events.size == @event_count(name) and are_first_events(self, name, result.events)
+  }
+
+  run = @run(name)
   var builder = Builder.new()
-  for page in @pages.all().under(name) {
-    for event in page.value().events { builder.add(event) }
+  for position in 0..run.events.ceil_div(page_size) {
+    invariant builder.is_up_to_date()
+    invariant if @is_valid() {
+      builder.events.size == min(position * page_size, run.events)
+        and are_first_events(self, name, builder.events)
+    }
+
+    page = @pages.get((name, position)) else panic("a run has a page for each of its events")
+    spec earlier = builder.events
+    for at, event in page.events {
+      invariant builder.is_up_to_date() and builder.events == earlier + page.events[..at]
+
+      builder.add(event)
+    }
   }
 
   builder.finish()
+}
+
+spec fn are_first_events(state: State, name: Name, events: [Event]) -> Bool {
+  every i, event in events { state.event(name, i + 1) == event }
 }
