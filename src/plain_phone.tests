@@ -3,6 +3,7 @@
 // running again without the app.
 import ./bill
 import ./helpers { model_of, timeline_of }
+import ./report
 
 type App = a | b | c | d | e
 type Tag = x | y
@@ -265,4 +266,37 @@ test "rounding moves a share by under a nanojoule for each cost, each millisecon
     expect awake_error.abs() <= (orders - 1) * awake_ms
     expect radio_error.abs() <= (orders - 1) * radio_ms * (phone.drops.size + 1)
   }
+}
+
+// Every energy here is less than a joule.
+fn joules(nanojoules: Int) -> Text {
+  var text = "0.{nanojoules.zero_pad(9)}"
+  while text.ends_with("0") { _ = text.pop() }
+  text.trim_suffix(".")
+}
+
+test "each report prints a plain phone's figures, in a row for each charged app" (
+  phone: Phone,
+  steps: Steps,
+) {
+  total = phone.energy(steps, App.all)
+  dealt = phone.dealt_shares(steps)
+  var shares = List<(Int, Text)>(), savings = List<(Int, Text)>()
+  for app in charged_apps(steps) {
+    Share { awake, sending, tail } = dealt[Int(app)]
+    share = awake + sending + tail
+    parts = "awake={joules(awake)} sending={joules(sending)} tail={joules(tail)}"
+    shares.push((-share, "SHARE {app.name} {joules(share)} {parts}"))
+    saving = total - phone.energy(steps, App.all.filter(other => other != app))
+    savings.push((-saving, "SAVING {app.name} {joules(saving)}"))
+  }
+
+  lines = lines_of(steps)
+  timeline = timeline_of(lines.map(line => line[..]))
+  real = bill.replay(timeline, model_of(phone.model_text(1)))
+  expect report.lines(:shares, timeline, real)[1..]
+    == ["TOTAL {joules(total)}", "IDLE {joules(phone.energy(steps, []))}"]
+      + shares.sorted().map(row => row.1)
+  expect report.lines(:savings, timeline, real)[1..]
+    == ["TOTAL {joules(total)}"] + savings.sorted().map(row => row.1)
 }
