@@ -107,6 +107,21 @@ test "a burst waits for the disk once, and not for the rest of an unfinished lin
   })
 }
 
+test "an event that's sent again isn't confirmed while the first is still being saved" {
+  with_server(() => {
+    for phone in ["first", "again"] { expect send(phone, "OPEN a") == "OK 0 0" }
+    set_disk_fault(:slow(5s))
+    expect write_bytes("first", "1 0 TICK\n", 1s).bytes() == ""
+    expect write_bytes("again", "1 0 TICK\n", 1s).bytes() == ""
+    expect write_bytes("resumed", "OPEN a\n", 1s).bytes() == ""
+    expect write_bytes("again", "", 10s).bytes() == "OK 1\n"
+    power_loss()
+    set_disk_fault(:ok)
+    start([])
+    expect send("after", "OPEN a") == "OK 1 0"
+  })
+}
+
 // This runs many times, each with a different fault inside `simulate`: a crash, a power loss, a
 // full disk or a failed sync, at each write and sync in turn.
 test "whatever fails, a confirmed event is kept, and sending them all again completes the run" {

@@ -11,7 +11,7 @@ import ./event { Numbered }
 import ./protocol
 import ./rejection { Rejection }
 import ./report
-import ./state { database }
+import ./state { State, database }
 import ./units { Name }
 
 const max_line_size = 4_096
@@ -116,21 +116,40 @@ fn read_batch(edit connection: listener.Connection, take first: Numbered) -> Lis
 
 // Returns a line for each event.
 fn record_all(run: Name, batch: [Numbered]) -> Text {
-  database.change(rules.no_caller(), (state, _) => {
-    var replies = List<Text>()
-    for numbered in batch {
-      reply = {
-        state.record(run, numbered)
-        "OK {numbered.number}"
-      } catch Rejection(reason) {
-        refusal(reason)
-      }
+  database.change(rules.no_caller(), (state, _) => record_each(edit state, run, batch).join("\n"))
+}
 
-      replies.push(reply)
+fn record_each(edit state: State, run: Name, batch: [Numbered]) -> List<Text> {
+  claim result.size == batch.size
+
+  // An event is either refused, or else confirmed by its own number and saved under it.
+  claim if (old state).is_valid() {
+    every i, numbered in batch { is_honest(result[i], state, run, numbered) }
+  }
+
+  var replies = List<Text>()
+  for at, numbered in batch {
+    invariant replies.size == at
+    invariant if (old state).is_valid() {
+      state.is_valid() and every i in 0..at { is_honest(replies[i], state, run, batch[i]) }
     }
 
-    replies.join("\n")
-  })
+    reply = {
+      state.record(run, numbered)
+      "OK {numbered.number}"
+    } catch Rejection(reason) {
+      refusal(reason)
+    }
+
+    replies.push(reply)
+  }
+
+  replies
+}
+
+spec fn is_honest(reply: Str, state: State, run: Name, numbered: Numbered) -> Bool {
+  reply.starts_with("ERR ")
+    or (reply == "OK {numbered.number}" and state.event(run, numbered.number) == numbered.event)
 }
 
 // Reads one snapshot, so the run may go on growing meanwhile.
