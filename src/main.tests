@@ -2,6 +2,9 @@
 import tasks
 import server/scenarios { checkpoint, power_loss, send_sigterm, set_disk_fault, start, write_bytes }
 import server/slots
+import ./bill
+import ./helpers { model_of, timeline_of }
+import ./report
 
 with scenarios
 
@@ -237,6 +240,91 @@ test "a run that's deleted during a write and a report is seen whole or not at a
     expect report.ends_with("SAVING a 1") or report == "ERR missing"
     expect deleted == "OK"
     expect send("team", "OPEN r\nSAVINGS r pixel").ends_with("TOTAL 0")
+  })
+}
+
+// ## Against a plain list of each run's events
+
+// One name begins with the other, so their saved keys are neighbors.
+type RunName = r | r2
+
+table Deed | text: Str {
+  wake     | "WAKE a x"
+  wake_for | "WAKE s x FOR b a"
+  release  | "RELEASE s x"
+  transmit | "SENT b 150"
+  restart  | "RESTART"
+}
+
+type Step =
+  | add(Deed)
+  | fill_page  // Adds events up to the next multiple of 128, where a page ends.
+  | resend_all
+  | resend_altered(position: u8)
+  | skip_a_number
+  | delete
+  | lose_power
+
+type Steps = List<(RunName, Step)> where it.size <= 10
+
+// Sends the events from `first` on, and expects each to be confirmed.
+fn confirm(connection: Str, events: [Text], first: Size) {
+  if first == events.size { return }
+  numbers = List.filled_by(events.size - first, i => first + i + 1)
+  expect send(connection, numbers.map(n => "{n} {events[n - 1]}").join("\n"))
+    == numbers.map(n => "OK {n}").join("\n")
+}
+
+test "whatever was resent, refused or deleted, a report is of just the confirmed events" (
+  steps: Steps,
+) {
+  with_server(() => {
+    expect send("team", pixel) == "OK"
+    var runs = List.filled(2, List<Text>())
+    for at, (run, step) in steps {
+      phone = "phone-{at}"
+      edit events = runs[Int(run)]
+      saved = events.size
+      expect send(phone, "OPEN {run.name}") == "OK {saved} {saved * 100}"
+      match step {
+        :add(deed) => {
+          events.push("{(saved + 1) * 100} {deed.text}")
+          confirm(phone, events, saved)
+        }
+        :fill_page => {
+          for n in saved + 1..=(saved + 1).round_up(128) {
+            events.push("{n * 100} {Deed.all[n % Deed.all.size].text}")
+          }
+
+          confirm(phone, events, saved)
+        }
+        :resend_all => confirm(phone, events, 0)
+        :resend_altered(position) => if saved > 0 {
+          n = position % saved + 1
+          expect send(phone, "{n} {n * 100} SENT intruder 9") == "ERR conflict"
+        }
+        :skip_a_number => expect send(phone, "{saved + 2} 999999 SENT intruder 9") == "ERR gap"
+        :delete => {
+          expect send(phone, "DELETE {run.name}") == "OK"
+          events.clear()
+        }
+        :lose_power => {
+          power_loss()
+          start([])
+        }
+      }
+    }
+
+    for run in RunName.all {
+      timeline = timeline_of(runs[Int(run)].map(event => event[..]))
+      costs = bill.replay(timeline, model_of(pixel.trim_prefix("MODEL pixel ")))
+      _ = send("reader", "OPEN {run.name}")
+      for kind in report.Kind.all {
+        lines = report.lines(kind, timeline, costs)
+        expect send("reader", "{kind.name.upper_ascii()} {run.name} pixel")
+          == "OK {lines.size}\n" + lines.join("\n")
+      }
+    }
   })
 }
 
