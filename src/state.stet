@@ -102,6 +102,9 @@ pub fn State.model(self, name: Name) -> Model { @models.get(name) else fail Reje
 
 // Replaces any model that has this name.
 pub fn State.define_model(edit self, name: Name, model: Model) {
+  claim if succeeds { @models.row(name) == model }
+  claim identical(self, State { ..old self, models: @models })
+
   if not @models.has(name) and @models.size() >= max_models { fail Rejection.full }
   @models.put(name, model)
 }
