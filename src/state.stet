@@ -225,22 +225,34 @@ pub fn State.timeline(self, name: Name) -> Timeline {
     result.events.size == @event_count(name) and are_first_events(self, name, result.events)
   }
 
-  run = @run(name)
+  if not @runs.has(name) { fail Rejection.missing }
   var builder = Builder.new()
-  for position in 0..run.events.ceil_div(page_size) {
-    invariant builder.is_up_to_date()
+  spec var position = 0
+  for row in @pages.all().under(name) {
+    invariant builder.is_up_to_date() and position >= 0
     invariant if @is_valid() {
-      builder.events.size == min(position * page_size, run.events)
+      builder.events.size == min(position * page_size, @event_count(name))
         and are_first_events(self, name, builder.events)
     }
 
-    page = @pages.get((name, position)) else panic("a run has a page for each of its events")
+    invariant if @is_valid() {
+      every key: (Name, Int) {
+        _rest.rows_left().get(key)
+          == if key.0 == name and key.1 >= position { @pages.row(key) } else { none }
+      }
+    }
+
+    prove if @is_valid() { @pages.row((name, position)) is not none }
+    prove if @is_valid() { @pages.row((name, position)) == row.value() }
     spec earlier = builder.events
+    page = row.value()
     for at, event in page.events {
       invariant builder.is_up_to_date() and builder.events == earlier + page.events[..at]
 
       builder.add(event)
     }
+
+    spec position += 1
   }
 
   builder.finish()
