@@ -51,13 +51,13 @@ spec fn time_needed(spans: [Span], linger: Int, without: Int, from: Int, to: Int
   range_list(from, to).count(moment => is_needed(spans, linger, without, moment))
 }
 
-spec fn spans_for(session: Session, layer: Layer) -> [Span] {
+spec fn layer_spans(session: Session, layer: Layer) -> [Span] {
   if layer.resource is :processor { session.wakes } else { session.sends }
 }
 
 spec fn session_energy(session: Session, layer: Layer, without: Int) -> Int {
   layer.power
-    * time_needed(spans_for(session, layer), layer.linger, without, session.start, session.end)
+    * time_needed(layer_spans(session, layer), layer.linger, without, session.start, session.end)
 }
 
 spec fn layer_energy(sessions: [Session], layer: Layer, without: Int) -> Int {
@@ -136,7 +136,7 @@ spec fn layer_owed(
 ) -> Int {
   sessions.sum(
     session => energy_owed(
-      spans_for(session, layer),
+      layer_spans(session, layer),
       layer,
       apps,
       app,
@@ -163,7 +163,7 @@ spec fn energy_alone(sessions: [Session], layers: [Layer], app: Int) -> Int {
 }
 
 spec fn session_alone(session: Session, layer: Layer, app: Int) -> Int {
-  own = spans_for(session, layer).filter(span => span.app == app)
+  own = layer_spans(session, layer).filter(span => span.app == app)
   layer.power * time_needed(own, layer.linger, nobody, session.start, session.end)
 }
 
@@ -189,8 +189,7 @@ pub fn replay(timeline: Timeline, model: Model) -> Bill {
     }
   }
 
-  // No app pays more than it would have cost by itself, so none pays for a time when it did
-  // nothing.
+  // **Harm.** No app pays more than it would have cost by itself.
   claim every app, account in result.accounts {
     exact_share(account) <= energy_alone(timeline.sessions, model.layers(), app)
   } by {
@@ -209,7 +208,6 @@ pub fn replay(timeline: Timeline, model: Model) -> Bill {
         == idle + energy_above_idle(timeline.sessions, layers[..at], without)
     }
 
-    invariant bill.accounts.size == timeline.apps.size
     invariant every app, account in bill.accounts {
       every heading: Heading {
         entry(account, heading)
@@ -259,7 +257,7 @@ fn Bill.charge_session(edit self, layer: Layer, session: Session) {
   claim adds_dues(
     old @accounts,
     @accounts,
-    spans_for(session, layer),
+    layer_spans(session, layer),
     layer,
     session.start,
     session.end,
@@ -279,7 +277,6 @@ fn Bill.charge_session(edit self, layer: Layer, session: Session) {
     invariant need_alike_from(spans[..at], as_spans(holders), layer, now)
     invariant adds_dues(old @accounts, @accounts, spans, layer, session.start, now)
 
-    prove every moment in now..span.from { need_alike(spans, spans[..at], layer, moment) }
     proof dues_grow(spans, as_spans(holders), layer, @accounts.size, session.start, now, span.from)
     proof time_needed_grows(spans, at, holders, layer.linger, session.start, now, span.from)
     @advance(layer, edit holders, now, span.from)
@@ -339,46 +336,36 @@ fn Bill.advance(edit self, layer: Layer, edit holders: List<Holder>, from: Milli
   claim need_alike_from(as_spans(old holders), as_spans(holders), layer, to)
   claim adds_dues(old @accounts, @accounts, as_spans(old holders), layer, from, to)
 
+  spec apps = @accounts.size
   var now = from
   while now < to {
     invariant from <= now <= to
     invariant are_listed_once(holders) and agree_from(holders, old holders, layer.linger, now)
+
+    // The total and the savings are right up to `now`.
     invariant every without: Int {
       total_without(self, without)
         == total_without(old self, without)
           + layer.power * time_held(old holders, layer.linger, without, from, now)
     }
 
+    // The holders that were dropped owe nothing more.
     invariant need_alike_from(as_spans(old holders), as_spans(holders), layer, now)
+
+    // The shares are right up to `now`.
     invariant adds_dues(old @accounts, @accounts, as_spans(old holders), layer, from, now)
 
     holders.retain(holder => holder.busy_until + layer.linger > now)
     prove need_alike_from(as_spans(old holders), as_spans(holders), layer, now)
     first_to_leave = holders.min_by(holder => holder.busy_until) else {
-      proof dues_grow(
-        as_spans(old holders),
-        as_spans(holders),
-        layer,
-        @accounts.size,
-        from,
-        now,
-        to,
-      )
-      proof others_owe_nothing(holders, layer, @accounts.size, now, to)
+      proof dues_grow(as_spans(old holders), as_spans(holders), layer, apps, from, now, to)
+      proof others_owe_nothing(holders, layer, apps, now, to)
       return
     }
 
     next = min(first_to_leave.busy_until + layer.linger, to)
     proof time_held_grows(old holders, holders, layer, from, now, next)
-    proof dues_grow(
-      as_spans(old holders),
-      as_spans(holders),
-      layer,
-      @accounts.size,
-      from,
-      now,
-      next,
-    )
+    proof dues_grow(as_spans(old holders), as_spans(holders), layer, apps, from, now, next)
     @charge(layer, holders, now, next)
     now = next
   }
@@ -404,13 +391,7 @@ fn Bill.charge(edit self, layer: Layer, holders: [Holder], from: Millis, to: Mil
     invariant @accounts.sum(account => exact_share(account))
       == (old @accounts).sum(account => exact_share(account))
         + (even_part * i + min(i, left_over)) * (to - from)
-    invariant if holders.size == 1 and i == 1 {
-      holders[0].app < @accounts.size
-        and @accounts[holders[0].app].saving + layer.power * (to - from)
-          <= exact_share(@accounts[holders[0].app])
-    }
 
-    invariant @accounts.size == old @accounts.size
     invariant every done in 0..i {
       holders[done].app < @accounts.size and every heading: Heading {
         entry(@accounts[holders[done].app], heading)

@@ -243,7 +243,6 @@ pub fn State.timeline(self, name: Name) -> Timeline {
     }
 
     prove if @is_valid() { @pages.row((name, position)) is not none }
-    prove if @is_valid() { @pages.row((name, position)) == row.value() }
     spec earlier = builder.events
     page = row.value()
     for at, event in page.events {

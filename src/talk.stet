@@ -129,7 +129,6 @@ fn record_each(edit state: State, run: Name, batch: [Numbered]) -> List<Text> {
 
   var replies = List<Text>()
   for at, numbered in batch {
-    invariant replies.size == at
     invariant if (old state).is_valid() {
       state.is_valid() and every i in 0..at { is_honest(replies[i], state, run, batch[i]) }
     }

@@ -141,6 +141,7 @@ pub fn Builder.add(edit self, event: Event) {
   @events = proof_only(@events + [event])
 }
 
+// Takes one step. `add` proves that these steps come to what src/history.stet says.
 fn Builder.apply(edit self, event: Event) {
   require event.at >= @now
   claim @events == old @events

@@ -87,8 +87,5 @@ proof fn time_held_grows(
     layer.power * time_held(all, layer.linger, without, from, next)
       == layer.power * time_held(all, layer.linger, without, from, now)
         + if has_other(left, without) { layer.power * (next - now) } else { 0 }
-  } by {
-    prove time_held(all, layer.linger, without, now, next)
-      == if has_other(left, without) { next - now } else { 0 }
   }
 }

@@ -106,10 +106,6 @@ proof fn sharers_are_holders(
 
   if below > 0 {
     if count > 0 and holders[count - 1].app == below - 1 {
-      prove needs(as_spans(holders), linger, below - 1, moment) by {
-        prove as_spans(holders)[count - 1].app == below - 1
-      }
-
       sharers_are_holders(holders, linger, moment, count - 1, below - 1)
     } else {
       sharers_are_holders(holders, linger, moment, count, below - 1)
@@ -139,15 +135,7 @@ proof fn holder_owes(
     holder_owes(holders, layer, apps, i, heading, from, last)
     sharers_are_holders(holders, layer.linger, last, holders.size, apps)
     sharers_are_holders(holders, layer.linger, last, i, holders[i].app)
-    prove as_spans(holders)[i].app == holders[i].app
-    prove needs(as_spans(holders), layer.linger, holders[i].app, last)
     prove needs(as_spans(holders), 0, holders[i].app, last) == (last < holders[i].busy_until)
-    prove power_owed(as_spans(holders), layer, apps, holders[i].app, heading, last)
-      == portion(layer.power, holders.size, i)
-        * time_under(heading, layer.resource, holders[i], last, to)
-    prove time_under(heading, layer.resource, holders[i], from, to)
-      == time_under(heading, layer.resource, holders[i], from, last)
-        + time_under(heading, layer.resource, holders[i], last, to)
   }
 }
 
@@ -173,11 +161,11 @@ proof fn owes_at_most_its_own(sessions: [Session], layers: [Layer], apps: Int, a
       <= sessions.sum(session => session_alone(session, layer, app))
   } by {
     prove every session in sessions {
-      whole_energy_owed(spans_for(session, layer), layer, apps, app, session.start, session.end)
+      whole_energy_owed(layer_spans(session, layer), layer, apps, app, session.start, session.end)
         <= session_alone(session, layer, app)
     } by {
       owes_at_most_the_layer(
-        spans_for(session, layer),
+        layer_spans(session, layer),
         layer,
         apps,
         app,
@@ -217,8 +205,6 @@ proof fn owes_at_most_the_layer(
   if from < to {
     spec last = to - 1
     owes_at_most_the_layer(spans, layer, apps, app, from, last)
-    prove needs(spans, layer.linger, app, last)
-      == is_needed(spans.filter(span => span.app == app), layer.linger, nobody, last)
     prove portion(
       layer.power,
       sharers(spans, layer.linger, apps, last),
