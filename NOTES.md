@@ -8,6 +8,9 @@
   rather than round a negative saving up to zero, so a model has no start-up cost.
 - **What does a service save by doing nothing?** Only its own work. What it does for apps belongs
   to those apps, in the savings as in the shares.
+- **Can a transmission straddle a restart?** We take it that it can't. If one that's reported after
+  a restart is long enough to reach back past it, we take it to have begun at the restart, and
+  charge it from then, with its tail.
 - **Who may connect?** The spec names no sign-in, so there is none. Anyone who can reach the port
   can write, read and delete.
 

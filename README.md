@@ -99,18 +99,53 @@ silence. If it has no room for a connection, it sends `ERR busy` and closes it.
 deleting that run holds up other clients for a few seconds.
 
 ## What's proved, and what isn't
-The events are first turned into *spans*, which say when each app used the phone or the radio, and
-the model into *layers* of power. These are proved, for every call that returns:
+A run's saved events are turned into *spans*, which say when each app used the phone or the radio,
+and the model into *layers* of power. These are proved, for every call that returns.
+
+**Saving events** (src/state.stet, src/talk.stet)
+- A run's next event is accepted just when its time doesn't go back and the run has room. The same
+  event again is accepted and changes nothing. Another with that number is refused, and a refused
+  event changes nothing.
+- An event gets `OK number` only if the run then has it under that number.
+- No change that the server can make alters or drops an event of a run that still exists. Deleting a
+  run leaves the others, and saving a model, opening a run or adding an event deletes none.
+- A report's spans are built from just the run's saved events, each once and in order.
+
+**Spans** (src/timeline.stet, against the definitions in src/history.stet)
+- A request becomes a span for each app that it was for, from its WAKE until it's released, replaced
+  or cut by a restart, or else to the last event. A transmission becomes one that ends at its SENT,
+  and reaches back by its length, but not past a restart or the run's start. There are no others.
+- A restart leaves no request outstanding, and no span or tail is counted across it.
+
+**Energy** (src/model.stet, src/bill.stet)
 - The shares and the idle baseline add up exactly to the total.
 - The total is the baseline plus what the layers draw, counted a millisecond at a time over the
   spans. While the phone or the radio is in use, and at any time after, the layers draw what the
   model says.
 - An app's saving is exactly how much lower that count is without its spans. It's never negative,
   and never more than the app's share.
-- A request or a transmission is recorded against the apps that it was for, and no others.
-- A restart leaves no request outstanding, and no span or tail is counted across it.
+- An app's `awake`, `sending` and `tail` are exactly its portions of the layers that its own spans
+  need in each millisecond. There are at most six layers, and a portion is less than 1 nJ from an
+  even split. No app pays more than it would have cost by itself.
 
-These are only tested: that each request becomes spans of the right length for those apps, and that
-each share is the fair one (both against a plain phone that's stepped by the millisecond); that the
-largest numbers don't overflow; parsing and printing; the quotas; and that confirmed events survive
-crashes and count once. That a saved event is never altered is checked on every write.
+**Reports** (src/report.stet)
+- A report has the total, and one row for each app that some work was for, with that app's own
+  figures, largest first. SHARES has the baseline too.
+
+**Where the proofs stop.** They begin after a line is parsed, and end before an energy is written in
+joules or a reply is sent. They take the store's word for its tables, and for what's on disk. Those
+about saved events suppose that only this server has written its data, and nothing checks that as
+it starts. None rules out a panic.
+
+**Only tested:**
+- That the portions come to the Shapley value, and that the odd nanojoules go to the apps that were
+  charged first. Both are compared with a plain phone of five apps that's stepped by the
+  millisecond, as are the printed reports.
+- That a command reaches the run and the model that it names, and that confirmed events survive
+  crashes, power failures and races.
+- Parsing, the printing of joules, a report's RUN line and its order of ties, and which `ERR` a
+  refusal gets, including both kinds of `ERR busy`.
+- Counting a run's apps and events for its quota, the other quotas, and that the largest numbers
+  don't overflow.
+
+**Checked at run time:** every write is also checked not to alter a saved event.
