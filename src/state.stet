@@ -122,6 +122,7 @@ pub fn State.open_run(edit self, name: Name) -> Run {
   }
 
   claim if succeeds { @runs.row(name) == result }
+  claim every other: Name { other == name or @runs.row(other) == (old @runs).row(other) }
   claim every other: Name { @event_count(other) == (old self).event_count(other) }
 
   if @runs.get(name) is some(run) { return run }
@@ -143,6 +144,7 @@ pub fn State.delete_run(edit self, name: Name) {
 // Adds the run's next event. One that the run already has is accepted, and changes nothing.
 pub fn State.record(edit self, name: Name, numbered: Numbered) {
   claim if fails { identical(self, old self) }
+  claim every other: Name { other == name or @runs.row(other) == (old @runs).row(other) }
 
   // **Once.** The same event is accepted again, and a different one with its number is refused.
   claim if (old self).event(name, numbered.number) is some(saved) {
