@@ -224,6 +224,16 @@ test "a deleted run is gone, even for a phone that has it open" {
   })
 }
 
+test "a phone whose run was deleted can't write into a new run of that name" {
+  with_server(() => {
+    expect send("stale", "OPEN r\n1 0 WAKE mail sync") == "OK 0 0\nOK 1"
+    expect send("team", "DELETE r") == "OK"
+    expect send("fresh", "OPEN r\n1 0 WAKE maps fix") == "OK 0 0\nOK 1"
+    expect send("stale", "2 5000 SENT mail 4000") == "ERR missing"
+    expect send("fresh", "2 30 RELEASE maps fix") == "OK 2"
+  })
+}
+
 test "a run that's deleted during a write and a report is seen whole or not at all" {
   with_server(() => {
     _ = send("phone", "{pixel}\nOPEN r\n1 0 WAKE a x\n2 10000 TICK")
