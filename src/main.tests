@@ -338,6 +338,48 @@ test "whatever was resent, refused or deleted, a report is of just the confirmed
   })
 }
 
+// ## Phones that stay connected
+
+type Phone = one | two
+type Move = open | write | delete | replace_another_run
+type Moves = List<(Phone, Move)> where it.size <= 16
+
+// After every move, each phone that shouldn't be heard tries the number that the run takes next.
+test "a phone writes only to the run that it opened, for as long as that run exists" (
+  moves: Moves,
+) {
+  with_server(() => {
+    for phone in Phone.all { expect send(phone.name, "OPEN r") == "OK 0 0" }
+    var writers = Set.of(Phone.all), saved = 0, exists = true
+    for (phone, move) in moves {
+      match move {
+        :open => {
+          expect send(phone.name, "OPEN r") == "OK {saved} 0"
+          writers.add(phone)
+          exists = true
+        }
+        :write => if writers.has(phone) {
+          saved += 1
+          expect send(phone.name, "{saved} 0 TICK") == "OK {saved}"
+        }
+        :delete => {
+          expect send(phone.name, "DELETE r") == if exists { "OK" } else { "ERR missing" }
+          writers = Set()
+          saved = 0
+          exists = false
+        }
+        :replace_another_run => expect send("team", "OPEN r2\nDELETE r2") == "OK 0 0\nOK"
+      }
+
+      for other in Phone.all.filter(other => not writers.has(other)) {
+        expect send(other.name, "{saved + 1} 0 TICK") == "ERR missing"
+      }
+    }
+
+    expect send("team", "RUNS") == if exists { "OK 1\nr {saved} 0" } else { "OK 0" }
+  })
+}
+
 // ## Overload
 
 test "a report that finds no slot for a minute is refused, and the connection goes on" {
