@@ -84,7 +84,7 @@ stops at the run's last event, so finish with a TICK that's late enough for the 
 | `SHARES run model` | Lists the total, the idle baseline and each app's share, largest first |
 | `SAVINGS run model` | Lists the total and each app's saving, largest first |
 | `RUNS` | Lists each run's name, and the number and time of its last event |
-| `DELETE run` | Deletes a run |
+| `DELETE run` | Deletes a run. A phone that has it open gets `ERR missing` until it opens a run again |
 
 A rejected line changes no data, and gets `ERR` and a word that src/rejection.stet explains. The
 server closes the connection after `ERR unknown`, after `ERR long` (a line of over 4,096 bytes), after

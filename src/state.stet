@@ -19,11 +19,15 @@ const page_size = 128
 
 // One recording from one phone.
 pub data Run {
+  serial: Int = 0,  // Tells it from any other run that has had its name.
   events: Size = 0,
   end: Millis = 0,  // The time of the latest event.
   apps: Size = 0,
   weight: Size = 0,  // The number of events, where one for several apps counts once for each.
 }
+
+// The run that a connection opened. Its name alone may since have passed to another run.
+pub data RunId { name: Name, serial: Int }
 
 data Page { events: List<Event> }
 data ChargedApp {}
@@ -31,6 +35,7 @@ data ChargedApp {}
 pub type State {
   models: store.Table<Name, Model> = store.Table(max_rows: max_models),
   runs: store.Table<Name, Run> = store.Table(max_rows: max_runs),
+  last_serial: Int = 0,
   // These keys begin with the run's name.
   pages: store.Table<(Name, Int), Page, store.OnDisk> = store.Table(),
   apps: store.Table<(Name, Name), ChargedApp, store.OnDisk> = store.Table(),
@@ -62,6 +67,8 @@ pub State is saved_state.Stored {
 // ## What's saved
 
 spec fn State.event_count(self, name: Name) -> Int { @runs.row(name)?.events else 0 }
+
+spec fn State.has_run(self, id: RunId) -> Bool { @runs.row(id.name)?.serial == id.serial }
 
 // The event that a run has under this number.
 pub spec fn State.event(self, name: Name, number: Int) -> Event? {
@@ -127,8 +134,10 @@ pub fn State.open_run(edit self, name: Name) -> Run {
 
   if @runs.get(name) is some(run) { return run }
   if @runs.size() >= max_runs { fail Rejection.full }
-  @runs.insert(name, Run {})
-  Run {}
+  @last_serial += 1
+  run = Run { serial: @last_serial }
+  @runs.insert(name, run)
+  run
 }
 
 pub fn State.delete_run(edit self, name: Name) {
@@ -142,24 +151,31 @@ pub fn State.delete_run(edit self, name: Name) {
 }
 
 // Adds the run's next event. One that the run already has is accepted, and changes nothing.
-pub fn State.record(edit self, name: Name, numbered: Numbered) {
+pub fn State.record(edit self, id: RunId, numbered: Numbered) {
   claim if fails { identical(self, old self) }
-  claim every other: Name { other == name or @runs.row(other) == (old @runs).row(other) }
+  claim every other: Name {
+    other == id.name or @runs.row(other) == (old @runs).row(other)
+  }
+
+  // **Its own run.** If that's gone, the event is refused, whatever has its name now.
+  claim (old self).has_run(id) or fails Rejection.missing
 
   // **Once.** The same event is accepted again, and a different one with its number is refused.
-  claim if (old self).event(name, numbered.number) is some(saved) {
+  claim if (old self).has_run(id) and (old self).event(id.name, numbered.number) is some(saved) {
     identical(self, old self)
       and if saved == numbered.event { succeeds } else { fails Rejection.conflict }
   }
 
   // **The next event** is accepted just when its time doesn't go back, and the run has room for it.
-  claim if (old @runs).row(name) is some(run) and numbered.number > run.events {
+  claim if (old @runs).row(id.name) is some(run)
+      and run.serial == id.serial
+      and numbered.number > run.events {
     succeeds
         == (numbered.number == run.events + 1
           and numbered.event.at >= run.end
-          and (old self).has_room(name, run, numbered.event))
+          and (old self).has_room(id.name, run, numbered.event))
       and if succeeds {
-        @runs.row(name) is some(now)
+        @runs.row(id.name) is some(now)
           and now.events == numbered.number
           and now.end == numbered.event.at
       }
@@ -167,20 +183,22 @@ pub fn State.record(edit self, name: Name, numbered: Numbered) {
 
   // What's accepted is saved under its own number, and nothing else changes.
   claim if (old self).is_valid() {
-    @is_valid() and if succeeds { @event(name, numbered.number) == numbered.event }
+    @is_valid() and if succeeds { @event(id.name, numbered.number) == numbered.event }
   }
 
   claim if (old self).is_valid() {
     every run: Name {
       every number: EventNumber {
-        (run == name and number == numbered.number)
+        (run == id.name and number == numbered.number)
           or @event(run, number) == (old self).event(run, number)
       }
     }
   }
 
   Numbered { number, event } = numbered
+  name = id.name
   run = @run(name)
+  if run.serial != id.serial { fail Rejection.missing }
   if number <= run.events {
     if @saved_event(name, number) != event { fail Rejection.conflict }
     return
@@ -203,7 +221,7 @@ pub fn State.record(edit self, name: Name, numbered: Numbered) {
     @pages.insert(key, Page { events: [event] })
   }
 
-  @runs.put(name, Run { events: number, end: event.at, apps, weight })
+  @runs.put(name, Run { ..run, events: number, end: event.at, apps, weight })
 }
 
 spec fn State.has_room(self, name: Name, run: Run, event: Event) -> Bool {

@@ -8,7 +8,7 @@ fn with_run() -> State {
 
 fn State.record_line(edit self, line: Str) {
   :event(numbered) = protocol.parse(line) else panic("that's an event")
-  @record("r", numbered)
+  @record(RunId { name: "r", serial: 1 }, numbered)
 }
 
 test "an event that's sent again counts once, on whichever page it is" {
@@ -19,7 +19,7 @@ test "an event that's sent again counts once, on whichever page it is" {
     expect state.record_line("{number} {number} SENT mail 2") fails :conflict
   }
 
-  expect state.run("r") == Run { events: 300, end: 300, apps: 1, weight: 300 }
+  expect state.run("r") == Run { serial: 1, events: 300, end: 300, apps: 1, weight: 300 }
 }
 
 test "events come in the order of their numbers and their times" {
@@ -42,7 +42,7 @@ test "a run has room for a thousand apps, and a refused event takes none of it" 
 
 test "an event counts toward the quota once for each of its apps" {
   var state = with_run()
-  state.runs.put("r", Run { weight: 999_998 })
+  state.runs.put("r", Run { serial: 1, weight: 999_998 })
   expect state.record_line("1 0 SENT service 0 FOR a b c") fails :full
   state.record_line("1 0 SENT service 0 FOR a b")
   expect state.record_line("2 0 TICK") fails :full
@@ -67,8 +67,8 @@ test "at the quota of models, an old one can still be replaced" {
 test "deleting a run leaves nothing of it, and all of a run with a longer name" {
   var state = with_run()
   for number in 1..=200 { state.record_line("{number} 0 SENT app-{number} 0") }
-  _ = state.open_run("r2")
-  state.record("r2", Numbered { number: 1, event: Event { at: 9, action: :tick } })
+  other = RunId { name: "r2", serial: state.open_run("r2").serial }
+  state.record(other, Numbered { number: 1, event: Event { at: 9, action: :tick } })
 
   state.delete_run("r")
   expect state.pages.all().keys() == [("r2", 0)]

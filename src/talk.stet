@@ -11,7 +11,7 @@ import ./event { Numbered }
 import ./protocol
 import ./rejection { Rejection }
 import ./report
-import ./state { State, database }
+import ./state { RunId, State, database }
 import ./units { Name }
 
 const max_line_size = 4_096
@@ -25,7 +25,7 @@ pub const options: listener.Options = listener.Options {
 }
 
 pub fn handle_connection(edit connection: listener.Connection) {
-  var open_run: Name? = none
+  var open_run: RunId? = none
   loop {
     connection.mark_idle()  // A shutdown doesn't wait for a connection that is between requests.
     line = connection.read_line(max_line_size)
@@ -54,7 +54,7 @@ pub fn send_goodbye(socket: net.Conn, reason: listener.EndReason) {
   }
 }
 
-fn respond(line: [u8], edit connection: listener.Connection, edit open_run: Name?) -> Text {
+fn respond(line: [u8], edit connection: listener.Connection, edit open_run: RunId?) -> Text {
   // If an OPEN is rejected, the events that follow it mustn't go into the run before.
   if protocol.is_open(line) { open_run = none }
 
@@ -65,12 +65,12 @@ fn respond(line: [u8], edit connection: listener.Connection, edit open_run: Name
     }
     :open(name) => {
       run = database.change(rules.no_caller(), (state, _) => state.open_run(name))
-      open_run = name
+      open_run = RunId { name, serial: run.serial }
       "OK {run.events} {run.end}"
     }
     :event(numbered) => {
-      name = open_run else fail Rejection.missing
-      record_all(name, read_batch(edit connection, numbered))
+      run = open_run else fail Rejection.missing
+      record_all(run, read_batch(edit connection, numbered))
     }
     :report(kind, run, model) => {
       connection.flush()  // Earlier replies needn't wait for the replay.
@@ -115,22 +115,22 @@ fn read_batch(edit connection: listener.Connection, take first: Numbered) -> Lis
 }
 
 // Returns a line for each event.
-fn record_all(run: Name, batch: [Numbered]) -> Text {
+fn record_all(run: RunId, batch: [Numbered]) -> Text {
   database.change(rules.no_caller(), (state, _) => record_each(edit state, run, batch).join("\n"))
 }
 
-fn record_each(edit state: State, run: Name, batch: [Numbered]) -> List<Text> {
+fn record_each(edit state: State, run: RunId, batch: [Numbered]) -> List<Text> {
   claim result.size == batch.size
 
   // An event is either refused, or else confirmed by its own number and saved under it.
   claim if (old state).is_valid() {
-    every i, numbered in batch { is_honest(result[i], state, run, numbered) }
+    every i, numbered in batch { is_honest(result[i], state, run.name, numbered) }
   }
 
   var replies = List<Text>()
   for at, numbered in batch {
     invariant if (old state).is_valid() {
-      state.is_valid() and every i in 0..at { is_honest(replies[i], state, run, batch[i]) }
+      state.is_valid() and every i in 0..at { is_honest(replies[i], state, run.name, batch[i]) }
     }
 
     reply = {
