@@ -92,6 +92,16 @@ test "when two phones use one run's name at once, only one's event is kept" {
   })
 }
 
+test "a longer recording that's sent under a used name doesn't add its end to the first" {
+  with_server(() => {
+    _ = send("first", "{pixel}\nOPEN r\n1 0 WAKE mail sync\n2 1000 TICK")
+    report = send("team", "SHARES r pixel")
+    expect send("second", "OPEN r\n1 0 WAKE maps fix\n2 1000 TICK\n3 9000 SENT maps 10").lines()
+      == ["OK 2 1000", "ERR conflict", "ERR missing", "ERR missing"]
+    expect send("team", "SHARES r pixel") == report
+  })
+}
+
 test "each line of a burst gets its own reply, in order" {
   with_server(() => {
     burst = "OPEN a\n1 5 TICK\r\n2 4 TICK\n3 6 TICK\n2 x TICK\n2 6 TICK\nOPEN b\n1 0 TICK\nOPEN a"
