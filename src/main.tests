@@ -351,11 +351,11 @@ test "whatever was resent, refused or deleted, a report is of just the confirmed
 // ## Phones that stay connected
 
 type Phone = one | two
-type Move = open | write | delete | replace_another_run
+type Move = open | write | contradict(in_burst: Bool) | delete | replace_another_run
 type Moves = List<(Phone, Move)> where it.size <= 16
 
 // After every move, each phone that shouldn't be heard tries the number that the run takes next.
-test "a phone writes only to the run that it opened, for as long as that run exists" (
+test "a phone writes only to the run that it opened, until it contradicts it or it's deleted" (
   moves: Moves,
 ) {
   with_server(() => {
@@ -371,6 +371,17 @@ test "a phone writes only to the run that it opened, for as long as that run exi
         :write => if writers.has(phone) {
           saved += 1
           expect send(phone.name, "{saved} 0 TICK") == "OK {saved}"
+        }
+        :contradict(in_burst) => if writers.has(phone) and saved > 0 {
+          if in_burst {
+            expect send(phone.name, "{saved + 1} 0 TICK\n1 0 RESTART\n{saved + 2} 0 TICK")
+              == "OK {saved + 1}\nERR conflict\nERR missing"
+            saved += 1
+          } else {
+            expect send(phone.name, "{saved} 0 RESTART") == "ERR conflict"
+          }
+
+          writers.swap_remove(phone)
         }
         :delete => {
           expect send(phone.name, "DELETE r") == if exists { "OK" } else { "ERR missing" }
