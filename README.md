@@ -73,8 +73,10 @@ restart. `OK number` means that the event is on disk.
 | `n ms RESTART` | The phone restarted, which ends every request and the radio's tail |
 | `n ms TICK` | Time has passed |
 
-After a lost connection, open the run again and go on. It's safe to send an event twice. A report
-stops at the run's last event, so finish with a TICK that's late enough for the last tail.
+After a lost connection, open the run again and go on. It's safe to send an event twice. But a
+different event under a used number gets `ERR conflict`, and the events after it get `ERR missing`
+until the next OPEN. A report stops at the run's last event, so finish with a TICK that's late
+enough for the last tail.
 
 **The platform team** supplies models, and can replay any run under any of them, even as it grows.
 

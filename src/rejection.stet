@@ -5,7 +5,7 @@ pub type Rejection =
   | rising    // The model's radio draws more in a stage of its tail than it did before.
   | missing   // There's no such run or model, or the connection has no run open.
   | gap       // An earlier event of the run hasn't been saved.
-  | conflict  // The run has a different event with that number.
+  | conflict  // The run has a different event with that number. The connection's run is closed.
   | past      // The event's time is before that of the one before it.
   | busy      // Other reports have kept the server busy for too long. Try again.
   | full      // A quota has been reached.

@@ -70,7 +70,11 @@ fn respond(line: [u8], edit connection: listener.Connection, edit open_run: RunI
     }
     :event(numbered) => {
       run = open_run else fail Rejection.missing
-      record_all(run, read_batch(edit connection, numbered))
+      batch = read_batch(edit connection, numbered)
+      receipt =
+        database.change(rules.no_caller(), (state, _) => record_each(edit state, run, batch))
+      if receipt.has_conflict { open_run = none }
+      receipt.replies.join("\n")
     }
     :report(kind, run, model) => {
       connection.flush()  // Earlier replies needn't wait for the replay.
@@ -114,36 +118,37 @@ fn read_batch(edit connection: listener.Connection, take first: Numbered) -> Lis
   batch
 }
 
-// Returns a line for each event.
-fn record_all(run: RunId, batch: [Numbered]) -> Text {
-  database.change(rules.no_caller(), (state, _) => record_each(edit state, run, batch).join("\n"))
-}
+// There's a reply for each event of a batch. A conflict shows that the phone is sending some other
+// recording, so the run mustn't get its later events, even those whose numbers are free.
+data Receipt { replies: List<Text>, has_conflict: Bool }
 
-fn record_each(edit state: State, run: RunId, batch: [Numbered]) -> List<Text> {
-  claim result.size == batch.size
+fn record_each(edit state: State, run: RunId, batch: [Numbered]) -> Receipt {
+  claim result.replies.size == batch.size
 
   // An event is either refused, or else confirmed by its own number and saved under it.
   claim if (old state).is_valid() {
-    every i, numbered in batch { is_honest(result[i], state, run.name, numbered) }
+    every i, numbered in batch { is_honest(result.replies[i], state, run.name, numbered) }
   }
 
-  var replies = List<Text>()
+  var replies = List<Text>(), has_conflict = false
   for at, numbered in batch {
     invariant if (old state).is_valid() {
       state.is_valid() and every i in 0..at { is_honest(replies[i], state, run.name, batch[i]) }
     }
 
     reply = {
+      if has_conflict { fail Rejection.missing }
       state.record(run, numbered)
       "OK {numbered.number}"
     } catch Rejection(reason) {
+      if reason is :conflict { has_conflict = true }
       refusal(reason)
     }
 
     replies.push(reply)
   }
 
-  replies
+  Receipt { replies, has_conflict }
 }
 
 spec fn is_honest(reply: Str, state: State, run: Name, numbered: Numbered) -> Bool {
