@@ -1,5 +1,6 @@
 #!/usr/bin/env python3
-# Records a run that's larger than the server's memory, and then deletes it.
+# Whatever a server with little memory can record, it can delete too. This tries ordinary events,
+# and then the most of each thing that a run can hold.
 # The test runner sets PROGRAM and PORT.
 import os
 import socket
@@ -15,6 +16,18 @@ def jobs():
         tag = f"*job*/{app}/androidx.work.impl.background.systemjob.SystemJobService"
         yield f"WAKE com.android.server.job {tag} FOR {app}"
         yield f"RELEASE com.android.server.job {tag}"
+
+
+def most_events():
+    return ["TICK"] * 1_000_000
+
+
+def longest_lines():
+    return ["SENT s 0 FOR " + " ".join(f"{app:0200}" for app in range(20))] * 5000
+
+
+def most_apps_in_an_event():
+    return ["SENT s 0 FOR" + " a" * 1000] * 1000
 
 
 def record_and_delete(name, actions):
@@ -41,6 +54,7 @@ command = [os.environ["PROGRAM"], "--listen", f"127.0.0.1:{PORT}", "--data", "da
 server = subprocess.Popen(command, stdout=subprocess.PIPE, env={**os.environ, "STET_MEMORY": "64M"})
 try:
     assert server.stdout.readline().startswith(b"listening"), "the server didn't start"
-    record_and_delete("jobs", jobs())
+    for shape in [jobs, most_events, longest_lines, most_apps_in_an_event]:
+        record_and_delete(shape.__name__, shape())
 finally:
     server.kill()
