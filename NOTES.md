@@ -28,6 +28,8 @@
   to those of them that the run charged first. That's so even if the costs would divide evenly
   together, and the same apps get the odd ones every time. A share differs from the even split by
   less than 1 nJ for each cost that the app needs in each millisecond, so by less than 6 µW.
+- A deleted run is gone at once, and its events are then removed a few at a time, before DELETE
+  replies. If that's cut short, the next start finishes it, as does an OPEN of the same name.
 - Events with the same time take effect in the order of their numbers.
 - Sending doesn't keep the phone awake. Only a request does.
 - Names are case-sensitive, and the server doesn't know which of them are services.

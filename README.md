@@ -97,8 +97,7 @@ silence. If it has no room for a connection, it sends `ERR busy` and closes it.
 50,000 mW, with three decimal places, and a tail has up to four stages. A run has up to 366 days,
 1,000 apps and a million events, where one for several apps counts once for each. There's room for
 10,000 runs and 10,000 models. A report on a million events takes about a second, or 20 s if all
-1,000 apps overlap throughout. If every name is of the longest size, it takes over 600 MB, and
-deleting that run holds up other clients for a few seconds.
+1,000 apps overlap throughout. If every name is of the longest size, it takes over 600 MB.
 
 ## What's proved, and what isn't
 A run's saved events are turned into *spans*, which say when each app used the phone or the radio,

@@ -40,3 +40,11 @@ pub fn Event.payers(self) -> List<Name> {
     :release(_, _) | :restart | :tick => []
   }
 }
+
+// An event counts once, or once for each app if it's for several.
+pub fn Event.weight(self) -> Size {
+  match @action {
+    :wake(work, _) | :sent(work, _) => max(work.on_behalf_of.size, 1)
+    :release(_, _) | :restart | :tick => 1
+  }
+}

@@ -263,6 +263,63 @@ test "a run that's deleted during a write and a report is seen whole or not at a
   })
 }
 
+// A run of this many events takes several changes to sweep.
+fn long_run() -> List<Text> { List.filled(1200, "0 SENT old 0") }
+
+test "whatever fails during a delete, the run is whole or gone, and a new one gets nothing of it" {
+  with_server(() => {
+    _ = send("before", "{pixel}\nOPEN r")
+    confirm("before", long_run(), 0)
+    whole = send("before", "SAVINGS r pixel")
+    deleted = simulate(() => send("before", "DELETE r"))
+
+    report = send("after", "SAVINGS r pixel")
+    if report == whole {
+      expect deleted != "OK"
+      expect send("after", "OPEN r\nDELETE r") == "OK 1200 0\nOK"
+    } else {
+      expect report == "ERR missing"
+    }
+
+    expect send("after", "OPEN r\n1 0 WAKE new x\nSAVINGS r pixel")
+      == "OK 0 0\nOK 1\nOK 3\nRUN ms=0 restarts=0 stray_releases=0\nTOTAL 0\nSAVING new 0"
+  })
+}
+
+test "a deleted run is swept, even if the power fails partway through" {
+  with_server(() => {
+    _ = send("before", "OPEN r")
+    confirm("before", long_run(), 0)
+    set_disk_fault(:slow(1s))
+    if each(true, false) {
+      expect send("before", "DELETE r") == "OK"
+    } else {
+      expect write_bytes("before", "DELETE r\n", 1500ms).bytes() == ""
+      power_loss()
+      set_disk_fault(:ok)
+      start([])
+      expect send("after", "RUNS") == "OK 0"
+      scenarios.wait(10s)
+      set_disk_fault(:slow(1s))
+    }
+
+    // An OPEN that found any pages would have to wait for the disk more than once.
+    expect write_bytes("after", "OPEN r\n", 1500ms).bytes() == "OK 0 0\n"
+  })
+}
+
+test "a run that's begun while its name is still being swept keeps its events, and gets no others" {
+  with_server(() => {
+    _ = send("before", "{pixel}\nOPEN r")
+    confirm("before", long_run(), 0)
+    set_disk_fault(:slow(1s))
+    expect write_bytes("team", "DELETE r\n", 500ms).bytes() == ""
+    expect write_bytes("phone", "OPEN r\n1 0 WAKE new x\n", 20s).bytes() == "OK 0 0\nOK 1\n"
+    expect write_bytes("team", "", 20s).bytes() == "OK\n"
+    expect send("team", "SAVINGS r pixel").ends_with("TOTAL 0\nSAVING new 0")
+  })
+}
+
 // ## Against a plain list of each run's events
 
 // One name begins with the other, so their saved keys are neighbors.

@@ -14,8 +14,12 @@ const max_runs = 10_000
 const max_apps_per_run = 1_000
 const max_run_weight = 1_000_000
 
-// Events are saved in pages, so that even the longest run has few enough rows for one change.
+// Events are saved in pages, so that even the longest run has few rows.
 const page_size = 128
+
+// A change holds the pages that it removes in memory, and every other write waits for it. So a
+// sweep stops after the page that brings it to this weight.
+const sweep_weight = 1_000
 
 // One recording from one phone.
 pub data Run {
@@ -23,7 +27,7 @@ pub data Run {
   events: Size = 0,
   end: Millis = 0,  // The time of the latest event.
   apps: Size = 0,
-  weight: Size = 0,  // The number of events, where one for several apps counts once for each.
+  weight: Size = 0,  // The sum of its events' weights.
 }
 
 // The run that a connection opened. Its name alone may since have passed to another run.
@@ -77,12 +81,13 @@ pub spec fn State.event(self, name: Name, number: Int) -> Event? {
   page.events.get((number - 1) % page_size)
 }
 
-// A run's pages hold just as many events as it has, and all but the last are full.
+// A run's pages hold just as many events as it has, and all but the last are full. A name that has
+// no run may have pages that haven't been swept yet.
 pub spec fn State.is_valid(self) -> Bool {
   every name: Name {
     every position: Int {
       left = if position < 0 { 0 } else { @event_count(name) - position * page_size }
-      match @pages.row((name, position)) {
+      @runs.row(name) is none or match @pages.row((name, position)) {
         some(page) => left > 0 and page.events.size == min(left, page_size)
         none => left <= 0
       }
@@ -122,8 +127,9 @@ pub fn State.run(self, name: Name) -> Run { @runs.get(name) else fail Rejection.
 
 pub fn State.all_runs(self) -> List<(Name, Run)> { @runs.all().to_list() }
 
-// Returns the run that has this name, and begins it if there's none.
-pub fn State.open_run(edit self, name: Name) -> Run {
+// Returns the run that has this name, and begins it if there's none. But if a deleted run still has
+// pages under the name, this sweeps some of them and returns none.
+pub fn State.open_run(edit self, name: Name) -> Run? {
   claim if (old @runs).row(name) is some(run) {
     succeeds and result == run and identical(self, old self)
   }
@@ -134,20 +140,58 @@ pub fn State.open_run(edit self, name: Name) -> Run {
 
   if @runs.get(name) is some(run) { return run }
   if @runs.size() >= max_runs { fail Rejection.full }
+  if @sweep(name) { return none }
   @last_serial += 1
   run = Run { serial: @last_serial }
   @runs.insert(name, run)
   run
 }
 
+// The run is gone at once, but its pages are left for `sweep`.
 pub fn State.delete_run(edit self, name: Name) {
   claim @runs.row(name) is none
   claim every other: Name { other == name or @runs.row(other) == (old @runs).row(other) }
 
   if not @runs.has(name) { fail Rejection.missing }
   @runs.remove(name)
-  _ = @pages.remove_range(:under(name))
   _ = @apps.remove_range(:under(name))
+}
+
+// Removes a few of the pages that a deleted run left. Returns false if there were none.
+pub fn State.sweep(edit self, name: Name) -> Bool {
+  // It touches no page of a run that exists.
+  claim identical(self, State { ..old self, pages: @pages })
+  claim every key: (Name, Int) {
+    @pages.row(key) == (old @pages).row(key) or (key.0 == name and @runs.row(name) is none)
+  }
+
+  claim result
+    or @runs.row(name) is not none
+    or every position: Int { @pages.row((name, position)) is none }
+
+  if @runs.has(name) { return false }
+  var swept = 0, has_swept = false
+  while swept < sweep_weight {
+    invariant has_swept or swept == 0
+
+    removed = @pages.remove_range(:under(name), 1)
+    (_, page) = removed.first() else break
+    swept += page.events.sum(event => event.weight())
+    has_swept = true
+  }
+
+  has_swept
+}
+
+// The names of the deleted runs that still have pages.
+pub fn State.unswept(self) -> List<Name> {
+  var names = List<Name>(), last: (Name, Int)? = none
+  while @pages.all().after(last).limit(1).keys() is [(name, _)] {
+    if not @runs.has(name) { names.push(name) }
+    last = (name, Int.max_value())
+  }
+
+  names
 }
 
 // Adds the run's next event. One that the run already has is accepted, and changes nothing.
@@ -212,7 +256,7 @@ pub fn State.record(edit self, id: RunId, numbered: Numbered) {
   prove uncharged == payers.filter(app => @apps.row((name, app)) is none)
   new_apps = Set.of(uncharged)
   apps = run.apps + new_apps.size
-  weight = run.weight + max(payers.size, 1)
+  weight = run.weight + event.weight()
   if apps > max_apps_per_run or weight > max_run_weight { fail Rejection.full }
 
   for app in new_apps { @apps.insert((name, app), ChargedApp {}) }

@@ -67,13 +67,37 @@ test "at the quota of models, an old one can still be replaced" {
 test "deleting a run leaves nothing of it, and all of a run with a longer name" {
   var state = with_run()
   for number in 1..=200 { state.record_line("{number} 0 SENT app-{number} 0") }
-  other = RunId { name: "r2", serial: state.open_run("r2").serial }
-  state.record(other, Numbered { number: 1, event: Event { at: 9, action: :tick } })
+  _ = state.open_run("r2")
+  state.record(
+    RunId { name: "r2", serial: 2 },
+    Numbered { number: 1, event: Event { at: 9, action: :tick } },
+  )
 
   state.delete_run("r")
+  for name in ["r", "r2"] {
+    while state.sweep(name) {}
+  }
+
   expect state.pages.all().keys() == [("r2", 0)]
   expect state.apps.all().count() == 0
   expect state.delete_run("r") fails :missing
+}
+
+test "a name that's opened before it has been swept gets nothing of the deleted run" {
+  var state = with_run()
+  for number in 1..=3000 { state.record_line("{number} 0 TICK") }
+  for name in ["a", "r2"] {
+    run = state.open_run(name) else panic("it's a new name")
+    tick = Numbered { number: 1, event: Event { at: 0, action: :tick } }
+    state.record(RunId { name, serial: run.serial }, tick)
+  }
+
+  for name in ["r", "r2"] { state.delete_run(name) }
+  expect state.unswept() == ["r", "r2"]
+  expect state.open_run("r") is none
+  while state.open_run("r") is none {}
+  expect state.pages.all().keys() == [("a", 0), ("r2", 0)]
+  expect state.unswept() == ["r2"]
 }
 
 // Returns whether the store's rules allow this edit of a run that has one event.

@@ -2,6 +2,7 @@
 import cores
 import error
 import net
+import tasks
 import server/listener
 import server/rules
 import server/slots
@@ -11,7 +12,7 @@ import ./event { Numbered }
 import ./protocol
 import ./rejection { Rejection }
 import ./report
-import ./state { RunId, State, database }
+import ./state { Run, RunId, State, database }
 import ./units { Name }
 
 const max_line_size = 4_096
@@ -64,7 +65,7 @@ fn respond(line: [u8], edit connection: listener.Connection, edit open_run: RunI
       "OK"
     }
     :open(name) => {
-      run = database.change(rules.no_caller(), (state, _) => state.open_run(name))
+      run = open(name)
       open_run = RunId { name, serial: run.serial }
       "OK {run.events} {run.end}"
     }
@@ -90,8 +91,30 @@ fn respond(line: [u8], edit connection: listener.Connection, edit open_run: RunI
       listing(database.state().all_runs().map(((name, run)) => "{name} {run.events} {run.end}"))
     :delete(run) => {
       database.change(rules.no_caller(), (state, _) => state.delete_run(run))
+      sweep(run)
       "OK"
     }
+  }
+}
+
+fn open(name: Name) -> Run {
+  loop {
+    return database.change(rules.no_caller(), (state, _) => state.open_run(name)) else continue
+  }
+}
+
+// Frees a deleted run's pages in many small changes, so that other writes get their turns.
+fn sweep(name: Name) {
+  while database.change(rules.no_caller(), (state, _) => state.sweep(name)) {}
+}
+
+// Finishes any delete that was cut short before the server started. It's isolated, so that
+// running out of memory here doesn't end the server.
+pub fn sweep_leftovers() {
+  tasks.isolated(() => {
+    for name in store.read_state(database.state(), state => state.unswept()) { sweep(name) }
+  }) catch failure {
+    if not tasks.is_canceled() { Log.line("can't free a deleted run's events: {failure}") }
   }
 }
 
