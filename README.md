@@ -91,21 +91,24 @@ enough for the last tail.
 A rejected line changes no data, and gets `ERR` and a word that src/rejection.stet explains. The
 server closes the connection after `ERR unknown`, after `ERR long` (a line of over 4,096 bytes), after
 `ERR down` (the store failed, and a write may or may not have been saved), and after an hour's
-silence. If it has no room for a connection, it sends `ERR busy` and closes it.
+silence. It does so too if a line takes over 30 s to arrive, or if a client that keeps sending reads
+none of its replies for a minute. If it has no room for a connection, it sends `ERR busy` and closes
+it.
 
 **Limits.** A name or a tag is up to 200 printable ASCII characters, with no spaces. A power is up to
 50,000 mW, with three decimal places, and a tail has up to four stages. A run has up to 366 days,
 1,000 apps and a million events, where one for several apps counts once for each. There's room for
-10,000 runs and 10,000 models. A report on a million events takes about a second, or 20 s if all
-1,000 apps overlap throughout. If every name is of the longest size, it takes over 600 MB.
+10,000 runs and 10,000 models. A report on a million events takes about a second, or up to 40 s if
+all 1,000 apps overlap throughout. It takes about 80 MB, or over 600 MB if they're all outstanding
+requests with the longest names. If the server hasn't that much, it drops the connection.
 
 ## What's proved, and what isn't
 A run's saved events are turned into *spans*, which say when each app used the phone or the radio,
 and the model into *layers* of power. These are proved, for every call that returns.
 
 **Saving events** (src/state.stet, src/talk.stet)
-- A run's next event is accepted just when its time doesn't go back and the run has room. The same
-  event again is accepted and changes nothing. Another with that number is refused, and a refused
+- A run accepts its next event just when the time doesn't go back and it has room. It accepts the
+  same event again, and that changes nothing. It refuses another with that number, and a refused
   event changes nothing.
 - An event gets `OK number` only if the run then has it under that number.
 - No change that the server can make alters or drops an event of a run that still exists. Deleting a
@@ -144,6 +147,9 @@ it starts. None rules out a panic.
   millisecond, as are the printed reports.
 - That a command reaches the run and the model that it names, and that confirmed events survive
   crashes, power failures and races.
+- That a phone's events are passed to the run that it opened, until that run is deleted or one of
+  them conflicts, and never to a later run with the same name.
+- That a deleted run's events are all removed, in little memory.
 - Parsing, the printing of joules, a report's RUN line and its order of ties, and which `ERR` a
   refusal gets, including both kinds of `ERR busy`.
 - Counting a run's apps and events for its quota, the other quotas, and that the largest numbers
