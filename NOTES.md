@@ -1,44 +1,41 @@
 # Notes
 
 ## Open questions about the spec
-- **Whose restart ends the requests?** We take it to be the phone's. If the server restarts, or a
-  connection drops, the phone still holds its requests, so they go on.
-- **May a model make a saving negative?** If the radio could draw more as it lingers than it did
-  before, or paid to start up, then removing an app could cost energy. We refuse such a model
-  rather than round a negative saving up to zero, so a model has no start-up cost.
-- **What does a service save by doing nothing?** Only its own work. What it does for apps belongs
-  to those apps, in the savings as in the shares.
-- **Can a transmission straddle a restart?** We take it that it can't. If one that's reported after
-  a restart is long enough to reach back past it, we take it to have begun at the restart, and
-  charge it from then, with its tail. So `1500 RESTART` and then `1500 SENT mail 1000` charges mail
-  a whole tail, 5 J with README.md's model, though rule 3 could be read as charging nothing. The
-  alternative is to leave such a transmission out.
-- **May a service hold one tag for two apps at once?** We take it that it can't: `WAKE gps fix FOR a`
-  and then `WAKE gps fix FOR b` ends a's part, and the first RELEASE ends b's. If phones count their
-  requests, both apps are undercharged, and only `stray_releases` hints at it.
-- **Should one refused event stop a recording?** It does, unless the phone sends something else
-  under that number, since every later event gets `ERR gap`. A tag with a space or an accent is
-  enough, and so is a 1,001st app. The alternative is to save a placeholder, and count those in the
-  report.
-- **How do we know that it's the same phone?** Only by the run's name. A second phone that opens a
-  used name and goes on from the number that it's told is taken for the first, and so is one that
-  reconnects after its run was deleted and begun again. The alternative is a token in OPEN.
-- **Must apps that did the same pay the same?** They don't quite, since the odd nanojoules always go
-  to the same apps. Of three that split 100 mW for a day, the first pays 2880.0576 J and the others
-  2879.9712 J. The alternative is to carry fractions, and round once for each report.
-- **Who may connect?** The spec names no sign-in, so there is none. Anyone who can reach the port
-  can write, read and delete.
+There are none.
 
 ## Rules that must always hold
 1. The apps' shares and the idle baseline add up exactly to the modeled energy.
 2. Work done on an app's behalf is charged to that app, and not to the service that did it.
-3. A restart ends every outstanding request. Nobody pays afterwards for what they began before it.
+3. A restart ends every outstanding request, and the radio's tail. A transmission that's reported
+   after a restart counts as begun no earlier than the restart, and pays its tail.
 4. An app's saving is what the phone would really have saved without it, and is never negative.
 5. An event that the server confirmed is never lost, and one that's sent again never counts twice.
 6. Once a connection's run is deleted, or one of its events conflicts, none of its later events is
    saved until it opens one again.
+7. An app's causes, with any REST, add up exactly to its share. Where there's no REST, the WAKE rows
+   add up to its `awake`, and the SENT rows to its `sending` and `tail` together.
+8. A cause's saving is what the phone would really have saved without it. It's never negative, and
+   never more than that cause's energy.
 
 ## Other rules
+- Only the phone's restart ends its requests. If the server restarts, or a connection drops, they go
+  on.
+- A model that could make a saving negative is refused. So the radio's power never rises as it
+  lingers, and there's no cost to start it up.
+- A service that did nothing would save only its own work. What it does for apps belongs to those
+  apps, in the savings as in the shares.
+- A transmission can't straddle a restart, but it's never left out. `1500 RESTART` and then
+  `1500 SENT mail 1000` charges mail nothing for sending, and a whole tail.
+- A service holds one request for each tag, and requests aren't counted. `WAKE gps fix FOR a` and
+  then `WAKE gps fix FOR b` ends a's part, and the first RELEASE ends b's.
+- Nothing is saved in place of a refused event, so the later ones get `ERR gap`. To go on, the phone
+  sends a corrected event, or a TICK, under its number, and then resends the rest.
+- A phone is known only by its run's name. A second phone that opens a used name and goes on from
+  the number that it's told is taken for the first, and so is one that reconnects after its run was
+  deleted and begun again.
+- There's no sign-in. Anyone who can reach the port can write, read and delete.
+- Apps that did the same needn't pay quite the same, since fractions of a nanojoule aren't carried.
+  Of three that split 100 mW for a day, the first pays 2880.0576 J and the others 2879.9712 J.
 - Shares are whole nanojoules. Each millisecond, up to six costs are divided, each by itself:
   staying awake, and each drop in the radio's power, from SEND through the stages of its tail to
   nothing. If one doesn't divide evenly among the apps that need it, its odd nanojoules go one each
@@ -50,3 +47,13 @@
 - Events with the same time take effect in the order of their numbers.
 - Sending doesn't keep the phone awake. Only a request does.
 - Names are case-sensitive, and the server doesn't know which of them are services.
+- A *cause* is all of an app's WAKEs with one who and tag, or all of its SENTs with one who. An event
+  that names the app twice counts once. CAUSES lists them costliest first, with ties to the one that
+  came first, and sums up any after the first 1,000 in a REST row.
+- Each millisecond, an app's portion of each cost is split evenly among its causes that would need
+  that cost if they were alone. The odd nanojoules go one each to those of them that came first.
+- A *hold* runs from a WAKE for the app, through any replacing WAKEs that are still for it, to the
+  RELEASE or a replacing WAKE that isn't. One that a restart or the run's last event ends is
+  unreleased. A hold of no length counts too.
+- A saving takes away only the app's or the cause's own part in the work. Where one of its WAKEs
+  replaced a request for another app, that request is still taken to have ended there.
