@@ -78,6 +78,11 @@ different event under a used number gets `ERR conflict`, and the events after it
 until the next OPEN. A report stops at the run's last event, so finish with a TICK that's late
 enough for the last tail.
 
+If an event is refused, as one with a space in its tag is, the events after it get `ERR gap`. To go
+on, send a corrected event, or a TICK, under the refused one's number, and then resend the rest. Give
+it a time between those of its neighbors. If the refusal closed the connection, open the run again
+first. A run that has its million events takes no more, not even a TICK.
+
 **The platform team** supplies models, and can replay any run under any of them, even as it grows.
 
 | Line | Meaning |

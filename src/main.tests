@@ -110,6 +110,16 @@ test "each line of a burst gets its own reply, in order" {
   })
 }
 
+test "after a refused event, a phone goes on by sending another under its number" {
+  with_server(() => {
+    rest = "3 20 RELEASE a x\n4 30 TICK"
+    expect send("phone", "OPEN r\n1 0 WAKE a x\n2 10 WAKE a two words\n{rest}").lines()
+      == ["OK 0 0", "OK 1", "ERR bad", "ERR gap", "ERR gap"]
+    stand_in = each("WAKE a two-words", "TICK")
+    expect send("phone", "2 10 {stand_in}\n{rest}\nRUNS") == "OK 2\nOK 3\nOK 4\nOK 1\nr 4 30"
+  })
+}
+
 test "a burst waits for the disk once, and not for the rest of an unfinished line" {
   with_server(() => {
     expect send("phone", "OPEN a") == "OK 0 0"
@@ -200,6 +210,13 @@ test "a request outlasts the server's restart, since the phone still holds it" {
     power_loss()
     start([])
     expect send("after", "OPEN r\n2 10000 TICK\nSAVINGS r pixel").ends_with("SAVING mail 1")
+  })
+}
+
+test "a transmission that's reported after a restart begins no earlier, and pays its tail" {
+  with_server(() => {
+    _ = send("phone", "{pixel}\nOPEN r\n1 1500 RESTART\n2 1500 SENT mail 1000\n3 60000 TICK")
+    expect send("team", "SHARES r pixel").ends_with("SHARE mail 5 awake=0 sending=0 tail=5")
   })
 }
 
