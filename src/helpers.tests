@@ -1,17 +1,26 @@
+import ./cause { Causes, Tracker }
+import ./event { Event }
 import ./model { Model }
 import ./protocol
 import ./timeline { Builder, Timeline }
 
-// Each line is an event without its number.
+// The line is an event without its number.
+fn event_of(line: Str) -> Event {
+  request = protocol.parse("1 {line}") catch _ { panic("that's an event") }
+  :event(numbered) = request else panic("that's an event")
+  numbered.event
+}
+
 pub fn timeline_of(lines: [Str]) -> Timeline {
   var builder = Builder.new()
-  for line in lines {
-    request = protocol.parse("1 {line}") catch _ { panic("that's an event") }
-    :event(numbered) = request else panic("that's an event")
-    builder.add(numbered.event)
-  }
-
+  for line in lines { builder.add(event_of(line)) }
   builder.finish()
+}
+
+pub fn causes_of(lines: [Str], app: Str) -> Causes {
+  var tracker = Tracker.new(app)
+  for line in lines { tracker.add(event_of(line)) }
+  tracker.finish()
 }
 
 // The text is what follows the name in a MODEL command.
