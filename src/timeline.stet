@@ -9,8 +9,12 @@ import ./units { Millis, Name }
 // A position in a Timeline's `apps`.
 pub type AppIndex = Size
 
-// An app used something from `from` up to, but not including, `to`.
-pub data Span { app: AppIndex, from: Millis, to: Millis }
+// A position in a run's events, counting from 0.
+pub type EventIndex = Size
+
+// An app used something from `from` up to, but not including, `to`. `origin` is the WAKE or the
+// SENT that it came from.
+pub data Span { app: AppIndex, from: Millis, to: Millis, origin: EventIndex }
 
 // The time from one start of the phone to its next restart, or to the end of the run.
 pub type Session {
@@ -86,13 +90,14 @@ spec fn shows(spans: [Span], apps: [Name], use: Use) -> Bool {
 }
 
 // A wake request that hasn't ended yet.
-data Request { since: Millis, payers: List<AppIndex> }
+data Request { since: Millis, payers: List<AppIndex>, origin: EventIndex }
 
 // Builds a Timeline an event at a time.
 pub type Builder {
   apps: Roster = Roster {},
   finished: List<Session> = [],
   stray_releases: Size = 0,
+  position: EventIndex = 0,  // That of the event that's being added, or else of the next.
   pub readonly events: ProofOnly<List<Event>> = proof_only([]),  // All that it has been given.
 
   // The rest is about the session that's under way.
@@ -184,7 +189,7 @@ fn Builder.apply(edit self, event: Event) {
   claim if event.action is :restart {
     @finished.last() is some(session) and closes(session, old self)
   } else if request_key(event.action) is some(key) and (old @requests).get(key) is some(request) {
-    @wakes == old @wakes + spans_for(request.payers, request.since, event.at)
+    @wakes == old @wakes + spans_for(request.payers, request.since, event.at, request.origin)
   } else {
     @wakes == old @wakes
   }
@@ -211,6 +216,8 @@ fn Builder.apply(edit self, event: Event) {
     :restart => @restart()
     :tick => {}
   }
+
+  @position += 1
 }
 
 // Whether these are the apps that the work was for, or else just whoever did it.
@@ -220,8 +227,8 @@ spec fn are_payers(apps: [Int], names: [Name], work: Work) -> Bool {
     and every i, app in apps { 0 <= app < names.size and names[app] == wanted[i] }
 }
 
-spec fn spans_for(apps: [AppIndex], from: Millis, to: Millis) -> [Span] {
-  apps.map(app => Span { app, from, to })
+spec fn spans_for(apps: [AppIndex], from: Millis, to: Millis, origin: EventIndex) -> [Span] {
+  apps.map(app => Span { app, from, to, origin })
 }
 
 // Whether the session has just the builder's spans, and its outstanding requests up to the end.
@@ -230,7 +237,9 @@ spec fn closes(session: Session, builder: Builder) -> Bool {
     session.wakes.has(span)
       == (builder.wakes.has(span)
         or (span.to == session.end and any _, request in builder.requests {
-          span.from == request.since and request.payers.has(span.app)
+          span.from == request.since
+            and span.origin == request.origin
+            and request.payers.has(span.app)
         }))
   }
 }
@@ -261,20 +270,20 @@ pub fn Builder.finish(take self) -> Timeline {
 fn Builder.begin_request(edit self, work: Work, tag: Name) {
   _ = @end_request(work.by, tag)
   payers = @apps.indexes_of(work.payers())
-  @requests[(work.by, tag)] = Request { since: @now, payers }
+  @requests[(work.by, tag)] = Request { since: @now, payers, origin: @position }
 }
 
 // Returns false if there's no such request.
 fn Builder.end_request(edit self, by: Name, tag: Name) -> Bool {
   request = @requests.swap_remove((by, tag)) else return false
-  add_spans(edit @wakes, request.payers, request.since, @now)
+  add_spans(edit @wakes, request.payers, request.since, @now, request.origin)
   true
 }
 
 // Any part of the transmission that came before the session began is left out.
 fn Builder.add_transmission(edit self, work: Work, length: Millis) {
   payers = @apps.indexes_of(work.payers())
-  add_spans(edit @sends, payers, max(@now - length, @start), @now)
+  add_spans(edit @sends, payers, max(@now - length, @start), @now, @position)
 }
 
 fn Builder.restart(edit self) {
@@ -286,11 +295,14 @@ fn Builder.restart(edit self) {
       wakes.has(span)
         == ((old @wakes).has(span)
           or (span.to == @now and any key, done in @requests {
-            not _rest.has(key) and span.from == done.since and done.payers.has(span.app)
+            not _rest.has(key)
+              and span.from == done.since
+              and span.origin == done.origin
+              and done.payers.has(span.app)
           }))
     }
 
-    add_spans(edit wakes, request.payers, request.since, @now)
+    add_spans(edit wakes, request.payers, request.since, @now, request.origin)
   }
 
   wakes.sort_by_int(span => span.from)
@@ -300,14 +312,21 @@ fn Builder.restart(edit self) {
   @start = @now
 }
 
-fn add_spans(edit spans: List<Span>, payers: [AppIndex], from: Millis, to: Millis) {
-  claim spans == old spans + spans_for(payers, from, to)
+fn add_spans(
+  edit spans: List<Span>,
+  payers: [AppIndex],
+  from: Millis,
+  to: Millis,
+  origin: EventIndex,
+) {
+  claim spans == old spans + spans_for(payers, from, to, origin)
   claim every span: Span {
     spans.has(span)
-      == ((old spans).has(span) or (payers.has(span.app) and span.from == from and span.to == to))
+      == ((old spans).has(span)
+        or (payers.has(span.app) and span.from == from and span.to == to and span.origin == origin))
   }
 
-  for app in payers { spans.push(Span { app, from, to }) }
+  for app in payers { spans.push(Span { app, from, to, origin }) }
 }
 
 // Numbers the apps.

@@ -49,3 +49,13 @@ test "a transmission reaches back from its end, but not past the start of its se
   expect sends(["3 SENT a 1", "4 SENT b 10", "5 RESTART", "7 SENT a 4"])
     == ["b 0-4, a 2-3", "a 5-7"]
 }
+
+test "a span knows which of the run's events it came from" {
+  timeline = timeline_of([
+    "0 TICK", "1 WAKE s x FOR a b", "2 WAKE s x FOR a", "3 SENT a 1", "4 RESTART", "5 WAKE a y",
+  ])
+
+  expect timeline.sessions.map(session => session.wakes.map(span => span.origin))
+    == [[1, 1, 2], [5]]
+  expect timeline.sessions[0].sends.map(span => span.origin) == [3]
+}

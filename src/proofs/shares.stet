@@ -19,9 +19,9 @@ spec fn adds_dues(
   }
 }
 
-// A holder's span has already begun, so it doesn't matter when.
+// A holder's span has already begun, so it doesn't matter when, or with which event.
 spec fn as_spans(holders: [Holder]) -> [Span] {
-  holders.map(holder => Span { app: holder.app, from: 0, to: holder.busy_until })
+  holders.map(holder => Span { app: holder.app, from: 0, to: holder.busy_until, origin: 0 })
 }
 
 // At this moment, the same apps need the layer, and the same ones are using its resource.

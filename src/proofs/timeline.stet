@@ -84,7 +84,12 @@ proof fn closed_session_tells(builder: Builder, boot: Boot, session: Session) {
   } by {
     if builder.requests.get(key) is some(request)
         and request.payers.first_where(app => apps.get(app) == use.app) is some(app) {
-      prove session.wakes.has(Span { app, from: request.since, to: session.end })
+      prove session.wakes.has(Span {
+        app,
+        from: request.since,
+        to: session.end,
+        origin: request.origin,
+      })
     }
   }
 
