@@ -239,7 +239,7 @@ fn Bill.charge_layer(edit self, layer: Layer, sessions: [Session]) {
   for session in sessions { @charge_session(layer, session) }
 }
 
-fn spans_of(session: Session, resource: Resource) -> [Span] {
+pub fn spans_of(session: Session, resource: Resource) -> [Span] {
   match resource {
     :processor => session.wakes
     :radio => session.sends

@@ -1,8 +1,9 @@
-// Checks the timeline and the bill against a plain phone that is stepped a millisecond at a time.
-// It's written from the spec and README.md, knows nothing of layers or spans, and finds a saving by
-// running again without the app.
+// Checks the timeline, the bill and the breakdown against a plain phone that is stepped a
+// millisecond at a time. It's written from the spec and README.md, knows nothing of layers or
+// spans, and finds a saving by running again without the app or the cause.
 import ./bill
-import ./helpers { model_of, timeline_of }
+import ./breakdown
+import ./helpers { causes_of, model_of, timeline_of }
 import ./report
 
 type App = a | b | c | d | e
@@ -15,6 +16,7 @@ type Deed =
   | release(by: App, tag: Tag)
   | sent(by: App, length: Small, on_behalf_of: Apps)
   | restart
+  | tick
 
 data Step { pause: Small, deed: Deed }
 type Steps = List<Step> where it.size <= 24
@@ -54,6 +56,7 @@ fn Phone.draw(self, steps: [Step], active: [App], now: Int) -> Draw {
         held = Set()
         last_send = none
       }
+      :tick => {}
     }
   }
 
@@ -162,11 +165,75 @@ fn charged_apps(steps: [Step]) -> List<App> {
         if others.is_empty() { _ = apps.push_unique(by) }
         for app in others { _ = apps.push_unique(app) }
       }
-      :release(_, _) | :restart => {}
+      :release(_, _) | :restart | :tick => {}
     }
   }
 
   apps
+}
+
+// ## An app's causes
+
+data Cause { by: App, tag: Tag? }  // A sender has no tag.
+
+fn cause_of(deed: Deed, app: App) -> Cause? {
+  match deed {
+    :wake(by, tag, others) if is_wanted(by, others, [app]) => Cause { by, tag }
+    :sent(by, _, others) if is_wanted(by, others, [app]) => Cause { by, tag: none }
+    else => none
+  }
+}
+
+// In the order that they first came.
+fn plain_causes(steps: [Step], app: App) -> List<Cause> {
+  Set.of(steps.filter_map(step => cause_of(step.deed, app))).keys()
+}
+
+// The run as it would have been without some of the app's causes. Their work is still done for any
+// other apps, and a request that one of them replaced still ends there.
+fn without(steps: [Step], app: App, dropped: [Cause]) -> List<Step> {
+  steps.map(step => {
+    if not dropped.any(cause => cause_of(step.deed, app) == cause) { return step }
+    deed: Deed = match step.deed {
+      :wake(by, tag, apps) if apps.all(each => each == app) => :release(by, tag)
+      :wake(by, tag, apps) => :wake(by, tag, apps.filter(each => each != app))
+      :sent(_, _, apps) if apps.all(each => each == app) => :tick
+      :sent(by, length, apps) => :sent(by, length, apps.filter(each => each != app))
+      else => step.deed
+    }
+
+    Step { ..step, deed }
+  })
+}
+
+// Whether a phone that draws this needs each cost: staying awake, and then each of the radio's
+// drops.
+fn Draw.needs(self, cost: Int) -> Bool {
+  if cost == 0 { @processor > 0 } else { @stage is some(stage) and stage < cost }
+}
+
+// Each cost is dealt out to the apps, and what this one gets is dealt out to its causes.
+fn Phone.dealt_causes(self, steps: [Step], app: App) -> List<Int> {
+  causes = plain_causes(steps, app)
+  runs_alone = causes.map(kept => without(steps, app, causes.filter(cause => cause != kept)))
+  powers = [Int(@awake)] + @drops.map(drop => Int(drop.0)) + [@last_drop]
+  var energies = List.filled(causes.size, 0)
+  for now in 0..steps.sum(step => step.pause) {
+    apps_alone = App.all.map(each => @draw(steps, [each], now))
+    causes_alone = runs_alone.map(run => @draw(run, [app], now))
+    for cost, power in powers {
+      apps = charged_apps(steps).filter(each => apps_alone[Int(each)].needs(cost))
+      portion = deal(power, apps).count(payer => payer == app)
+      needing = List.filled_by(causes.size, i => i).filter(i => causes_alone[i].needs(cost))
+      for dealt in 0..portion { energies[needing[dealt % needing.size]] += 1 }
+    }
+  }
+
+  energies
+}
+
+fn Phone.saved_without(self, steps: [Step], app: App, cause: Cause) -> Int {
+  @energy(steps, App.all) - @energy(without(steps, app, [cause]), App.all)
 }
 
 // ## The same run, through the real code
@@ -192,6 +259,7 @@ fn lines_of(steps: [Step]) -> List<Text> {
       :release(by, tag) => "{time} RELEASE {by.name} {tag.name}"
       :sent(by, length, others) => "{time} SENT {by.name} {length}{for_clause(others)}"
       :restart => "{time} RESTART"
+      :tick => "{time} TICK"
     })
   }
 
@@ -265,6 +333,50 @@ test "rounding moves a share by under a nanojoule for each cost, each millisecon
     radio_error = orders * (account.sending + account.tail) - (fair.sending + fair.tail)
     expect awake_error.abs() <= (orders - 1) * awake_ms
     expect radio_error.abs() <= (orders - 1) * radio_ms * (phone.drops.size + 1)
+  }
+}
+
+fn real_breakdown(phone: Phone, steps: [Step], scale: Int, app: App) -> breakdown.Breakdown {
+  lines = lines_of(steps)
+  events = lines.map(line => line[..])
+  timeline = timeline_of(events)
+  index = timeline.apps.find(app.name) else panic("the app is charged")
+  breakdown.replay(timeline, model_of(phone.model_text(scale)), index, causes_of(events, app.name))
+}
+
+test "an app's portion is dealt out to the causes that need it" (phone: Phone, steps: Steps) {
+  for app in charged_apps(steps) {
+    costs = real_breakdown(phone, steps, 1, app).costs
+    expect costs.map(cost => cost.energy) == phone.dealt_causes(steps, app)
+  }
+}
+
+test "a cause's saving is what a plain phone saves without it" (phone: Phone, steps: Steps) {
+  for app in charged_apps(steps) {
+    costs = real_breakdown(phone, steps, 1, app).costs
+    expect costs.map(cost => cost.saving)
+      == plain_causes(steps, app).map(cause => phone.saved_without(steps, app, cause))
+  }
+}
+
+test "an app's causes add up to its bill, and none would save more than it costs" (
+  phone: Phone,
+  steps: Steps,
+  scale: u8,
+) {
+  (_, accounts) = real_bill(phone, steps, scale)
+  for app in charged_apps(steps) {
+    real = real_breakdown(phone, steps, scale, app)
+    var requests = 0, senders = 0
+    for at, cause in plain_causes(steps, app) {
+      cost = real.costs[at]
+      expect 0 <= cost.saving <= cost.energy
+      if cause.tag is none { senders += cost.energy } else { requests += cost.energy }
+    }
+
+    account = accounts[Int(app)]
+    expect real.account == account
+    expect requests == account.awake and senders == account.sending + account.tail
   }
 }
 
