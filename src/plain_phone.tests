@@ -236,6 +236,35 @@ fn Phone.saved_without(self, steps: [Step], app: App, cause: Cause) -> Int {
   @energy(steps, App.all) - @energy(without(steps, app, [cause]), App.all)
 }
 
+data Hold { from: Int, length: Int, is_released: Bool }
+
+fn holds_of(steps: [Step], app: App, request: Cause) -> List<Hold> {
+  var time = 0, holds = List<Hold>()
+  var since: Int? = none
+  for step in steps {
+    time += step.pause
+    if cause_of(step.deed, app) == request {
+      since = since else time
+    } else if since is some(from) {
+      is_released = match step.deed {
+        :wake(by, tag, _) | :release(by, tag) => Cause { by, tag } == request
+        else => false
+      }
+
+      if is_released or step.deed is :restart {
+        holds.push(Hold { from, length: time - from, is_released })
+        since = none
+      }
+    }
+  }
+
+  if since is some(from) {
+    holds.push(Hold { from, length: time - from, is_released: false })
+  }
+
+  holds
+}
+
 // ## The same run, through the real code
 
 fn Phone.model_text(self, scale: Int) -> Text {
@@ -411,4 +440,39 @@ test "each report prints a plain phone's figures, in a row for each charged app"
       + shares.sorted().map(row => row.1)
   expect report.lines(:savings, timeline, real)[1..]
     == ["TOTAL {joules(total)}"] + savings.sorted().map(row => row.1)
+}
+
+fn cause_row(steps: [Step], app: App, cause: Cause, energy: Int, saving: Int) -> Text {
+  figures = "{joules(energy)} saving={joules(saving)}"
+  count = steps.count(step => cause_of(step.deed, app) == cause)
+  tag = cause.tag else return "SENT {cause.by.name} {figures} count={count}"
+  holds = holds_of(steps, app, cause)
+  longest = holds.sorted_by(hold => (-hold.length, hold.from))[0]
+  "WAKE {cause.by.name} {tag.name} {figures} holds={holds.size}"
+    + " unreleased={holds.count(hold => not hold.is_released)} held={holds.sum(hold => hold.length)}"
+    + " longest={longest.length} from={longest.from}"
+}
+
+test "CAUSES prints the lines that SHARES does, and a plain phone's row for each cause" (
+  phone: Phone,
+  steps: Steps,
+) {
+  lines = lines_of(steps)
+  events = lines.map(line => line[..])
+  timeline = timeline_of(events)
+  shares = report.lines(:shares, timeline, real_bill(phone, steps, 1).0)
+  for app in charged_apps(steps) {
+    energies = phone.dealt_causes(steps, app)
+    var rows = List<(Int, Int, Text)>()
+    for at, cause in plain_causes(steps, app) {
+      saving = phone.saved_without(steps, app, cause)
+      rows.push((-energies[at], at, cause_row(steps, app, cause, energies[at], saving)))
+    }
+
+    headings =
+      shares.filter(line => line.starts_with("RUN") or line.starts_with("SHARE {app.name}"))
+    real = real_breakdown(phone, steps, 1, app)
+    expect report.cause_lines(timeline, app.name, causes_of(events, app.name), real)
+      == headings + rows.sorted().map(row => row.2)
+  }
 }

@@ -1,6 +1,9 @@
 // What the platform team reads. Savings have a report of their own, since they don't add up to
 // anything, and mustn't be mistaken for shares.
 import ./bill { Account, Bill }
+import ./breakdown { Breakdown }
+import ./cause { Cause, CauseIndex, Causes, Tally }
+import ./pool { Cost }
 import ./timeline { Timeline }
 import ./units { Name, Nanojoules }
 
@@ -22,14 +25,15 @@ pub fn lines(kind: Kind, timeline: Timeline, bill: Bill) -> List<Text> {
     result[headings + i] == row_line(kind, row)
   }
 
-  var lines: List<Text> = [
-    "RUN ms={timeline.end} restarts={timeline.sessions.size - 1} stray_releases={timeline.stray_releases}",
-    "TOTAL {joules(bill.total)}",
-  ]
-
+  var lines: List<Text> = [run_line(timeline), "TOTAL {joules(bill.total)}"]
   if kind is :shares { lines.push("IDLE {joules(bill.idle)}") }
   for row in rows(kind, timeline.apps, bill.accounts) { lines.push(row_line(kind, row)) }
   lines
+}
+
+fn run_line(timeline: Timeline) -> Text {
+  restarts = timeline.sessions.size - 1
+  "RUN ms={timeline.end} restarts={restarts} stray_releases={timeline.stray_releases}"
 }
 
 fn rows(kind: Kind, apps: [Name], accounts: [Account]) -> List<Row> {
@@ -72,6 +76,53 @@ fn row_line(kind: Kind, row: Row) -> Text {
     :savings => "SAVING {app} {joules(account.saving)}"
   }
 }
+
+// ## One app's causes
+
+const max_cause_rows = 1_000
+
+pub fn cause_lines(
+  timeline: Timeline,
+  app: Name,
+  causes: Causes,
+  breakdown: Breakdown,
+) -> List<Text> {
+  Breakdown { account, costs } = breakdown
+  order = costliest_first(costs)
+  listed = order.first_items(max_cause_rows)
+  rest = order[listed.size..]
+
+  var lines: List<Text> = [run_line(timeline), row_line(:shares, Row { app, account })]
+  for index in listed {
+    (cause, tally) = causes.list[index]
+    lines.push(cause_line(cause, tally, costs[index]))
+  }
+
+  if rest.size > 0 {
+    lines.push("REST {joules(rest.sum(index => costs[index].energy))} causes={rest.size}")
+  }
+
+  lines
+}
+
+// The sort is stable, so a tie goes to the cause that came first.
+fn costliest_first(costs: [Cost]) -> List<CauseIndex> {
+  var order: List<CauseIndex> = List.filled_by(costs.size, index => index)
+  order.sort_by_int(index => -costs[index].energy)
+  order
+}
+
+fn cause_line(cause: Cause, tally: Tally, cost: Cost) -> Text {
+  figures = "{joules(cost.energy)} saving={joules(cost.saving)}"
+  match cause {
+    :request(by, tag) =>
+      "WAKE {by} {tag} {figures} holds={tally.count} unreleased={tally.unreleased}"
+        + " held={tally.held} longest={tally.longest} from={tally.longest_from}"
+    :sender(by) => "SENT {by} {figures} count={tally.count}"
+  }
+}
+
+// ## Energy
 
 // Nothing is rounded, so the printed numbers add up too.
 fn joules(energy: Nanojoules) -> Text { Joules.units(energy).text().without_trailing_zeros() }

@@ -1,4 +1,4 @@
-import ./helpers { model_of, timeline_of }
+import ./helpers { causes_of, model_of, timeline_of }
 
 test joules {
   0                         => "0"
@@ -21,4 +21,113 @@ test "each report lists the costliest app first, and breaks ties by name" {
   ]
   expect lines(:savings, run, costs)[1..]
     == ["TOTAL 5.05", "SAVING x 1", "SAVING y 0", "SAVING z 0"]
+}
+
+// ## One app's causes
+
+fn causes_report(events: [Str], app: Name) -> List<Text> {
+  pixel = model_of("IDLE 5 AWAKE 100 SEND 1000 TAIL 600 5000 TAIL 200 10000")
+  run = timeline_of(events)
+  causes = causes_of(events, app)
+  index = run.apps.find(app) else panic("the app is charged")
+  cause_lines(run, app, causes, breakdown.replay(run, pixel, index, causes))
+}
+
+test "two of an app's requests overlap each other, and another app's" {
+  events: List<Str> = [
+    "0 WAKE mail sync",
+    "1000 WAKE jobs fetch FOR mail",
+    "2000 WAKE chat push",
+    "3000 RELEASE chat push",
+    "4000 RELEASE mail sync",
+    "6000 RELEASE jobs fetch",
+  ]
+
+  expect causes_report(events, "mail") == [
+    "RUN ms=6000 restarts=0 stray_releases=0",
+    "SHARE mail 0.55 awake=0.55 sending=0 tail=0",
+    "WAKE jobs fetch 0.325 saving=0.2 holds=1 unreleased=0 held=5000 longest=5000 from=1000",
+    "WAKE mail sync 0.225 saving=0.1 holds=1 unreleased=0 held=4000 longest=4000 from=0",
+  ]
+}
+
+test "one request is held several times, and for two apps" {
+  events: List<Str> = [
+    "0 WAKE gps fix FOR maps",
+    "1000 WAKE gps fix FOR maps taxi maps",
+    "3000 WAKE gps fix FOR taxi",
+    "4000 WAKE gps fix FOR maps",
+    "5000 RELEASE gps fix",
+    "5000 WAKE gps fix FOR maps",
+    "8000 RESTART",
+    "9000 RELEASE gps fix",
+    "9000 WAKE gps fix FOR maps",
+  ]
+
+  expect causes_report(events, "maps") == [
+    "RUN ms=9000 restarts=1 stray_releases=1",
+    "SHARE maps 0.6 awake=0.6 sending=0 tail=0",
+    "WAKE gps fix 0.6 saving=0.5 holds=4 unreleased=2 held=7000 longest=3000 from=0",
+  ]
+  expect causes_report(events, "taxi")[2..]
+    == ["WAKE gps fix 0.2 saving=0.1 holds=1 unreleased=0 held=3000 longest=3000 from=1000"]
+}
+
+test "two senders share a tail" {
+  events: List<Str> = [
+    "1000 SENT mail 1000",
+    "4000 SENT push 1000 FOR mail mail",
+    "30000 SENT mail 0",
+    "31000 TICK",
+  ]
+  expect causes_report(events, "mail") == [
+    "RUN ms=31000 restarts=0 stray_releases=0",
+    "SHARE mail 8.8 awake=0 sending=2 tail=6.8",
+    "SENT mail 4.7 saving=2.8 count=2",
+    "SENT push 4.1 saving=2.2 count=1",
+  ]
+}
+
+test "the odd nanojoules and a tie both go to the causes that came first" {
+  events: List<Str> = ["0 WAKE a y", "0 WAKE a x", "0 WAKE a w", "0 WAKE b v", "1000 TICK"]
+  expect causes_report(events, "a") == [
+    "RUN ms=1000 restarts=0 stray_releases=0",
+    "SHARE a 0.05 awake=0.05 sending=0 tail=0",
+    "WAKE a y 0.016667 saving=0 holds=1 unreleased=1 held=1000 longest=1000 from=0",
+    "WAKE a x 0.016667 saving=0 holds=1 unreleased=1 held=1000 longest=1000 from=0",
+    "WAKE a w 0.016666 saving=0 holds=1 unreleased=1 held=1000 longest=1000 from=0",
+  ]
+}
+
+// Mail holds the tags t1, t2 and so on, one after another, for a millisecond each.
+fn tags_in_turn(tags: Size) -> List<Text> {
+  List
+    .filled_by(tags, at => at)
+    .flat_map(at => ["{at} WAKE mail t{at + 1}", "{at + 1} RELEASE mail t{at + 1}"])
+}
+
+test "the causes after the first thousand make one last row" {
+  (tags, share, rest): (Size, Str, List<Text>) = each(
+    (1000, "0.1", []),
+    (1001, "0.1001", ["REST 0.0001 causes=1"]),
+    (1002, "0.1002", ["REST 0.0002 causes=2"]),
+  )
+
+  headings: List<Text> = [
+    "RUN ms={tags} restarts=0 stray_releases=0",
+    "SHARE mail {share} awake={share} sending=0 tail=0",
+  ]
+  listed = List.filled_by(1000, at => {
+    "WAKE mail t{at + 1} 0.0001 saving=0.0001 holds=1 unreleased=0 held=1 longest=1 from={at}"
+  })
+
+  events = tags_in_turn(tags)
+  expect causes_report(events.map(event => event[..]), "mail") == headings + listed + rest
+}
+
+test "it's the cheapest causes that are left for the last row, and not the latest" {
+  events = tags_in_turn(1001) + ["2001 SENT mail 1000"]
+  report = causes_report(events.map(event => event[..]), "mail")
+  expect report[2] == "SENT mail 1 saving=1 count=1"
+  expect report[1001].starts_with("WAKE mail t999 ") and report[1002..] == ["REST 0.0002 causes=2"]
 }
