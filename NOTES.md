@@ -47,13 +47,5 @@ There are none.
 - Events with the same time take effect in the order of their numbers.
 - Sending doesn't keep the phone awake. Only a request does.
 - Names are case-sensitive, and the server doesn't know which of them are services.
-- A *cause* is all of an app's WAKEs with one who and tag, or all of its SENTs with one who. An event
-  that names the app twice counts once. CAUSES lists them costliest first, with ties to the one that
-  came first, and sums up any after the first 1,000 in a REST row.
-- Each millisecond, an app's portion of each cost is split evenly among its causes that would need
-  that cost if they were alone. The odd nanojoules go one each to those of them that came first.
-- A *hold* runs from a WAKE for the app, through any replacing WAKEs that are still for it, to the
-  RELEASE or a replacing WAKE that isn't. One that a restart or the run's last event ends is
-  unreleased. A hold of no length counts too.
 - A saving takes away only the app's or the cause's own part in the work. Where one of its WAKEs
   replaced a request for another app, that request is still taken to have ended there.

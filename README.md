@@ -3,6 +3,7 @@
 A TCP server that collects test phones' wake requests and transmissions, replays them under a power
 model, and divides the battery drain among the apps, including the radio's lingering after each
 transmission. It reports each app's share and, separately, what would be saved if it did nothing.
+For any one app, it also shows which requests and senders that share went on.
 
     stet build
     tmp/main --listen 127.0.0.1:7000 --data data
@@ -43,9 +44,16 @@ Connect with a tool such as `nc 127.0.0.1 7000`. You send the lines marked `>`.
     TOTAL 11.3
     SAVING maps 4.6
     SAVING mail 2.7
+    > CAUSES monday pixel maps
+    OK 4
+    RUN ms=60000 restarts=1 stray_releases=0
+    SHARE maps 6.45 awake=2.7 sending=0.35 tail=3.4
+    SENT location 3.75 saving=2 count=1
+    WAKE location fix 2.7 saving=2.6 holds=1 unreleased=1 held=28000 longest=28000 from=2000
 
 Energy is in joules, to the nanojoule. Mail's share is 4.55 J, but removing it would save only
-2.7 J, since maps needed the phone and the radio for some of the same time.
+2.7 J, since maps needed the phone and the radio for some of the same time. Of maps' share, 2.7 J
+went on a request that location held for it for 28 s, and never released.
 
 ## How the energy is divided
 At each moment, the apps that are keeping the phone awake split that cost evenly, however many
@@ -55,6 +63,29 @@ app that sends during another's tail shares the tail, and pays alone for what it
 Shapley value.) A saving is the total, less the total without that app's requests and transmissions.
 Work for several apps would still be done for the others. Totals and savings are exact. Shares are
 whole nanojoules, which moves each by less than 6 nJ a millisecond, as NOTES.md describes.
+
+## An app's causes
+A *cause* is work that's charged to an app, its own or done for it: either all its WAKEs with one who
+and tag, or all its SENTs with one who. An event that names the app twice counts once. CAUSES gives
+the RUN line and the app's SHARE line, and then a row for each cause, even one that cost nothing.
+
+    WAKE who tag J saving=J holds=N unreleased=N held=ms longest=ms from=ms
+    SENT who J saving=J count=N
+    REST J causes=N
+
+- **The first figure** is the cause's part of the app's share. Each millisecond, the app's portion
+  of each cost (staying awake, and each drop in the radio's power) is split evenly among its causes
+  that would need that cost if they were alone. Odd nanojoules go one each to those that came first,
+  going by each cause's first event for this app.
+- **`saving`** is how much lower the total would be without this cause. Work for several apps would
+  still be done for the others.
+- **A hold** begins with a WAKE for the app, and goes on through any WAKE that replaces the request
+  and is still for the app. It ends at the RELEASE, at a replacing WAKE that isn't for the app, at a
+  restart, or at the run's last event. `unreleased` counts those that ended in the last two ways. A
+  hold of no length counts too. `held` is their total length, `longest` is the longest one's, and
+  `from` is when that one began, the earliest on a tie. `count` is the number of SENTs.
+- **The costliest cause is first,** and ties go to the one that came first. After 1,000 rows, any
+  other causes make one REST row, with their energy and their number.
 
 ## The protocol
 A request is a line of words, and each gets a reply, in order. You needn't wait for one before you
@@ -90,6 +121,7 @@ first. A run that has its million events takes no more, not even a TICK.
 | `MODEL name IDLE mW AWAKE mW SEND mW [TAIL mW ms]…` | Defines or replaces a model. The phone always draws IDLE, and the rest are on top of it. The radio's power mustn't rise from SEND through the stages of its tail |
 | `SHARES run model` | Lists the total, the idle baseline and each app's share, largest first |
 | `SAVINGS run model` | Lists the total and each app's saving, largest first |
+| `CAUSES run model app` | Lists what one app's share went on. An app that the run never charged, such as a service that only worked for others, gets `ERR missing` |
 | `RUNS` | Lists each run's name, and the number and time of its last event |
 | `DELETE run` | Deletes a run. A phone that has it open gets `ERR missing` until it opens a run again |
 

@@ -3,7 +3,8 @@ import tasks
 import server/scenarios { checkpoint, power_loss, send_sigterm, set_disk_fault, start, write_bytes }
 import server/slots
 import ./bill
-import ./helpers { model_of, timeline_of }
+import ./breakdown
+import ./helpers { causes_of, model_of, timeline_of }
 import ./report
 
 with scenarios
@@ -240,6 +241,74 @@ test "while phones stream at once, each report shows one moment of its own run" 
   })
 }
 
+// ## Causes
+
+test "the team reads an app's causes, and they're the same after the server restarts" {
+  with_server(() => {
+    expected = """
+      OK 4
+      RUN ms=60000 restarts=1 stray_releases=0
+      SHARE maps 6.45 awake=2.7 sending=0.35 tail=3.4
+      SENT location 3.75 saving=2 count=1
+      WAKE location fix 2.7 saving=2.6 holds=1 unreleased=1 held=28000 longest=28000 from=2000
+      """
+    expect send("phone", "{pixel}\n{monday}").ends_with("OK 7")
+    expect send("before", "CAUSES monday pixel maps") == expected
+    power_loss()
+    start([])
+    expect send("after", "CAUSES monday pixel maps") == expected
+  })
+}
+
+test "CAUSES needs a run, a model and an app that was charged, and the connection stays open" {
+  with_server(() => {
+    expect send("phone", "{pixel}\n{monday}").ends_with("OK 7")
+    for words in [
+      "monday pixel location",
+      "monday pixel Maps",
+      "tuesday pixel maps",
+      "monday nexus maps",
+    ] {
+      expect send("team", "CAUSES {words}") == "ERR missing"
+    }
+
+    for words in ["", "monday pixel", "monday pixel maps mail", "monday pixel café"] {
+      expect send("team", "CAUSES {words}") == "ERR bad"
+    }
+
+    expect send("team", "CAUSES monday pixel mail").starts_with("OK 4\n")
+  })
+}
+
+test "CAUSES shows one moment of a run that grows and is deleted meanwhile" {
+  with_server(() => {
+    _ = send("phone", "{pixel}\nOPEN r\n1 0 WAKE a x\n2 1000 TICK")
+    (_, report, _) = simulate(
+      only: [],
+      () => tasks.all(
+        () => send("phone", "3 2000 SENT a 0"),
+        () => send("reader", "CAUSES r pixel a"),
+        () => send("team", "DELETE r"),
+      ),
+    )
+
+    before = """
+      OK 3
+      RUN ms=1000 restarts=0 stray_releases=0
+      SHARE a 0.1 awake=0.1 sending=0 tail=0
+      WAKE a x 0.1 saving=0.1 holds=1 unreleased=1 held=1000 longest=1000 from=0
+      """
+    after = """
+      OK 4
+      RUN ms=2000 restarts=0 stray_releases=0
+      SHARE a 0.2 awake=0.2 sending=0 tail=0
+      WAKE a x 0.2 saving=0.2 holds=1 unreleased=1 held=2000 longest=2000 from=0
+      SENT a 0 saving=0 count=1
+      """
+    expect report == before or report == after or report == "ERR missing"
+  })
+}
+
 // ## Listing and deleting runs
 
 test "a deleted run is gone, even for a phone that has it open" {
@@ -410,12 +479,26 @@ test "whatever was resent, refused or deleted, a report is of just the confirmed
     }
 
     for run in RunName.all {
-      timeline = timeline_of(runs[Int(run)].map(event => event[..]))
-      costs = bill.replay(timeline, model_of(pixel.trim_prefix("MODEL pixel ")))
+      events = runs[Int(run)].map(event => event[..])
+      timeline = timeline_of(events)
+      model = model_of(pixel.trim_prefix("MODEL pixel "))
+      costs = bill.replay(timeline, model)
       _ = send("reader", "OPEN {run.name}")
       for kind in report.Kind.all {
         lines = report.lines(kind, timeline, costs)
         expect send("reader", "{kind.name.upper_ascii()} {run.name} pixel")
+          == "OK {lines.size}\n" + lines.join("\n")
+      }
+
+      for index, app in timeline.apps {
+        causes = causes_of(events, app)
+        lines = report.cause_lines(
+          timeline,
+          app,
+          causes,
+          breakdown.replay(timeline, model, index, causes),
+        )
+        expect send("reader", "CAUSES {run.name} pixel {app}")
           == "OK {lines.size}\n" + lines.join("\n")
       }
     }
@@ -488,6 +571,14 @@ test "a report that finds no slot for a minute is refused, and the connection go
     // The next one waits, and gets a slot as soon as one is free.
     reply = write_bytes("team", "SHARES r pixel\n", 35s)
     expect reply.bytes().ends_with("IDLE 0.005\n")
+  })
+}
+
+test "CAUSES waits for the same slots as the other reports" {
+  scenarios.run(() => serve_beside_slow_reports(2, 90s), settings: listen, () => {
+    expect send("team", "{pixel}\nOPEN r\n1 0 SENT a 0") == "OK\nOK 0 0\nOK 1"
+    expect write_bytes("team", "CAUSES r pixel a\n", 62s).bytes() == "ERR busy\n"
+    expect write_bytes("team", "CAUSES r pixel a\n", 35s).bytes().ends_with("count=1\n")
   })
 }
 

@@ -12,6 +12,7 @@ pub type Request =
   | open(run: Name)
   | event(Numbered)
   | report(kind: report.Kind, run: Name, model: Name)
+  | causes(run: Name, model: Name, app: Name)
   | list_runs
   | delete(run: Name)
 
@@ -22,9 +23,11 @@ pub fn parse(line: [u8]) -> Request {
     ["OPEN", run] => :open(parse_name(run))
     ["SHARES", run, model] => :report(:shares, parse_name(run), parse_name(model))
     ["SAVINGS", run, model] => :report(:savings, parse_name(run), parse_name(model))
+    ["CAUSES", run, model, app] => :causes(parse_name(run), parse_name(model), parse_name(app))
     ["RUNS"] => :list_runs
     ["DELETE", run] => :delete(parse_name(run))
-    ["MODEL" | "OPEN" | "SHARES" | "SAVINGS" | "RUNS" | "DELETE", ..] => fail Rejection.bad
+    ["MODEL" | "OPEN" | "SHARES" | "SAVINGS" | "CAUSES" | "RUNS" | "DELETE", ..] =>
+      fail Rejection.bad
     [first, ..] if first.bytes.all(c => c.is_digit()) => :event(parse_event(words))
     else => fail Rejection.unknown
   }

@@ -3,7 +3,7 @@ pub type Rejection =
   | unknown   // There's no such command.
   | bad       // An argument is missing, extra, malformed or out of range.
   | rising    // The model's radio draws more in a stage of its tail than it did before.
-  | missing   // There's no such run or model, or the connection has no run open.
+  | missing   // There's no such run, model or charged app, or the connection has no run open.
   | gap       // An earlier event of the run hasn't been saved.
   | conflict  // The run has a different event with that number. The connection's run is closed.
   | past      // The event's time is before that of the one before it.

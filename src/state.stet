@@ -1,6 +1,7 @@
 // The stored data. A method that fails with a Rejection has changed nothing.
 import server/saved_state
 import server/store
+import ./cause { Causes, Tracker }
 import ./event { Event, EventNumber, Numbered }
 import ./model { Model }
 import ./rejection { Rejection }
@@ -323,4 +324,14 @@ pub fn State.timeline(self, name: Name) -> Timeline {
 
 spec fn are_first_events(state: State, name: Name, events: [Event]) -> Bool {
   every i, event in events { state.event(name, i + 1) == event }
+}
+
+pub fn State.causes(self, name: Name, app: Name) -> Causes {
+  if not @runs.has(name) { fail Rejection.missing }
+  var tracker = Tracker.new(app)
+  for row in @pages.all().under(name) {
+    for event in row.value().events { tracker.add(event) }
+  }
+
+  tracker.finish()
 }

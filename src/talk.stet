@@ -8,6 +8,7 @@ import server/rules
 import server/slots
 import server/store
 import ./bill
+import ./breakdown
 import ./event { Numbered }
 import ./protocol
 import ./rejection { Rejection }
@@ -77,16 +78,9 @@ fn respond(line: [u8], edit connection: listener.Connection, edit open_run: RunI
       if receipt.has_conflict { open_run = none }
       receipt.replies.join("\n")
     }
-    :report(kind, run, model) => {
-      connection.flush()  // Earlier replies needn't wait for the replay.
-      lines = slots.run_when_free(
-        "reports",
-        () => max_reports_at_once,
-        1m,
-        () => make_report(kind, run, model),
-      ) else fail Rejection.busy
-      listing(lines)
-    }
+    :report(kind, run, model) =>
+      in_report_slot(edit connection, () => make_report(kind, run, model))
+    :causes(run, model, app) => in_report_slot(edit connection, () => list_causes(run, model, app))
     :list_runs =>
       listing(database.state().all_runs().map(((name, run)) => "{name} {run.events} {run.end}"))
     :delete(run) => {
@@ -179,6 +173,16 @@ spec fn is_honest(reply: Str, state: State, run: Name, numbered: Numbered) -> Bo
     or (reply == "OK {numbered.number}" and state.event(run, numbered.number) == numbered.event)
 }
 
+fn in_report_slot<E>(
+  edit connection: listener.Connection,
+  make: fn() -> List<Text> fails E,
+) -> Text {
+  connection.flush()  // Earlier replies needn't wait for the replay.
+  lines =
+    slots.run_when_free("reports", () => max_reports_at_once, 1m, make) else fail Rejection.busy
+  listing(lines)
+}
+
 // Reads one snapshot, so the run may go on growing meanwhile.
 fn make_report(kind: report.Kind, run: Name, model_name: Name) -> List<Text> {
   snapshot = database.state()
@@ -186,4 +190,16 @@ fn make_report(kind: report.Kind, run: Name, model_name: Name) -> List<Text> {
   timeline = store.read_state(snapshot, state => state.timeline(run))
   cores.compute(() => report.lines(kind, timeline, bill.replay(timeline, model)))
     else fail Rejection.busy
+}
+
+// The timeline and the causes have to come from one snapshot.
+fn list_causes(run: Name, model_name: Name, app: Name) -> List<Text> {
+  snapshot = database.state()
+  model = snapshot.model(model_name)
+  timeline = store.read_state(snapshot, state => state.timeline(run))
+  index = timeline.apps.find(app) else fail Rejection.missing
+  causes = store.read_state(snapshot, state => state.causes(run, app))
+  cores.compute(() => {
+    report.cause_lines(timeline, app, causes, breakdown.replay(timeline, model, index, causes))
+  }) else fail Rejection.busy
 }
