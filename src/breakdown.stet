@@ -14,9 +14,9 @@ pub data Breakdown {
   costs: List<Cost>,  // One for each of its causes.
 }
 
-pub fn replay(timeline: Timeline, model: Model, app: AppIndex, causes: Causes) -> Breakdown {
+pub fn replay(timeline: Timeline, model: Model, app: Size, causes: Causes) -> Breakdown {
   var sweep = Sweep {
-    app,
+    app: u32(app),
     needs: List.filled(timeline.apps.size, 0),
     pool: Pool.new(causes.list.size),
   }

@@ -6,11 +6,11 @@ import ./event { Event, RequestKey, Work, request_key }
 import ./history { Boot, Use }
 import ./units { Millis, Name }
 
-// A position in a Timeline's `apps`.
-pub type AppIndex = Size
+// A position in a Timeline's `apps`. This and EventIndex are narrow to keep a Span small.
+pub type AppIndex = u32
 
 // A position in a run's events, counting from 0.
-pub type EventIndex = Size
+pub type EventIndex = u32
 
 // An app used something from `from` up to, but not including, `to`. `origin` is the WAKE or the
 // SENT that it came from.
@@ -349,7 +349,7 @@ fn Roster.indexes_of(edit self, names: [Name]) -> List<AppIndex> {
 
 fn Roster.index_of(edit self, name: Name) -> AppIndex {
   if @indexes.get(name) is some(index) { return index }
-  index = @names.size
+  index = u32(@names.size)
   @names.push(name)
   @indexes[name] = index
   index
