@@ -78,6 +78,13 @@ try:
     assert first == ["SAVING", "app-0", "15.576"], first
     assert {saving[2] for saving in savings} == {"14.975"}
 
+    _, share, sent, wake = team.listing("CAUSES big pixel app-7", 4)
+    assert share in shares, share
+    assert sent[:2] + sent[3:] == ["SENT", "sync", "saving=9.975", "count=250"], sent
+    holds = "holds=250 unreleased=0 held=50000 longest=200 from=7000"
+    assert " ".join(wake) == f"WAKE sync job 5 saving=5 {holds}", wake
+    assert Decimal(sent[2]) + 5 == Decimal(share[2])
+
     team.expect("DELETE big", "OK")
     team.expect("RUNS", "OK 0")
     server.terminate()
