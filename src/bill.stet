@@ -91,7 +91,7 @@ spec fn sharers(spans: [Span], linger: Int, apps: Int, moment: Int) -> Int {
 }
 
 // One of `count` even portions of a power, where the first ones get the odd microwatts.
-spec fn portion(power: Int, count: Int, place: Int) -> Int {
+pub spec fn portion(power: Int, count: Int, place: Int) -> Int {
   if count <= 0 { return 0 }
   power / count + if place < power % count { 1 } else { 0 }
 }
