@@ -51,7 +51,7 @@ spec fn time_needed(spans: [Span], linger: Int, without: Int, from: Int, to: Int
   range_list(from, to).count(moment => is_needed(spans, linger, without, moment))
 }
 
-spec fn layer_spans(session: Session, layer: Layer) -> [Span] {
+pub spec fn layer_spans(session: Session, layer: Layer) -> [Span] {
   if layer.resource is :processor { session.wakes } else { session.sends }
 }
 
@@ -71,9 +71,9 @@ spec fn energy_above_idle(sessions: [Session], layers: [Layer], without: Int) ->
 // ## What each app owes
 // `apps` is the number of apps in the run.
 
-type Heading = awake | sending | tail
+pub type Heading = awake | sending | tail
 
-spec fn entry(account: Account, heading: Heading) -> Int {
+pub spec fn entry(account: Account, heading: Heading) -> Int {
   match heading {
     :awake => account.awake
     :sending => account.sending
@@ -81,12 +81,12 @@ spec fn entry(account: Account, heading: Heading) -> Int {
   }
 }
 
-spec fn needs(spans: [Span], linger: Int, app: Int, moment: Int) -> Bool {
+pub spec fn needs(spans: [Span], linger: Int, app: Int, moment: Int) -> Bool {
   any span in spans { span.app == app and span.from <= moment < span.to + linger }
 }
 
 // How many of the first `apps` apps need a layer.
-spec fn sharers(spans: [Span], linger: Int, apps: Int, moment: Int) -> Int {
+pub spec fn sharers(spans: [Span], linger: Int, apps: Int, moment: Int) -> Int {
   range_list(0, apps).count(app => needs(spans, linger, app, moment))
 }
 
@@ -96,7 +96,7 @@ pub spec fn portion(power: Int, count: Int, place: Int) -> Int {
   power / count + if place < power % count { 1 } else { 0 }
 }
 
-spec fn power_owed(
+pub spec fn power_owed(
   spans: [Span],
   layer: Layer,
   apps: Int,
@@ -147,7 +147,13 @@ spec fn layer_owed(
   )
 }
 
-spec fn owed(sessions: [Session], layers: [Layer], apps: Int, app: Int, heading: Heading) -> Int {
+pub spec fn owed(
+  sessions: [Session],
+  layers: [Layer],
+  apps: Int,
+  app: Int,
+  heading: Heading,
+) -> Int {
   layers.sum(layer => layer_owed(sessions, layer, apps, app, heading))
 }
 
