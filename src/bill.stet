@@ -15,7 +15,7 @@ pub data Account {
   saving: Nanojoules = 0,
 }
 
-spec fn exact_share(account: Account) -> Int { account.awake + account.sending + account.tail }
+pub spec fn exact_share(account: Account) -> Int { account.awake + account.sending + account.tail }
 
 pub fn Account.share(self) -> Nanojoules {
   claim result == exact_share(self)
@@ -39,15 +39,15 @@ data Holder { app: AppIndex, busy_until: Millis }
 // ## What the model says
 // `without` is an app that's taken to have done nothing, or `nobody`.
 
-const nobody = -1
+pub const nobody = -1
 
-spec fn is_needed(spans: [Span], linger: Int, without: Int, moment: Int) -> Bool {
+pub spec fn is_needed(spans: [Span], linger: Int, without: Int, moment: Int) -> Bool {
   any span in spans {
     span.app != without and span.from <= moment < span.to + linger
   }
 }
 
-spec fn time_needed(spans: [Span], linger: Int, without: Int, from: Int, to: Int) -> Int {
+pub spec fn time_needed(spans: [Span], linger: Int, without: Int, from: Int, to: Int) -> Int {
   range_list(from, to).count(moment => is_needed(spans, linger, without, moment))
 }
 
@@ -55,16 +55,16 @@ pub spec fn layer_spans(session: Session, layer: Layer) -> [Span] {
   if layer.resource is :processor { session.wakes } else { session.sends }
 }
 
-spec fn session_energy(session: Session, layer: Layer, without: Int) -> Int {
+pub spec fn session_energy(session: Session, layer: Layer, without: Int) -> Int {
   layer.power
     * time_needed(layer_spans(session, layer), layer.linger, without, session.start, session.end)
 }
 
-spec fn layer_energy(sessions: [Session], layer: Layer, without: Int) -> Int {
+pub spec fn layer_energy(sessions: [Session], layer: Layer, without: Int) -> Int {
   sessions.sum(session => session_energy(session, layer, without))
 }
 
-spec fn energy_above_idle(sessions: [Session], layers: [Layer], without: Int) -> Int {
+pub spec fn energy_above_idle(sessions: [Session], layers: [Layer], without: Int) -> Int {
   layers.sum(layer => layer_energy(sessions, layer, without))
 }
 

@@ -2,11 +2,11 @@
 //
 // It works out the app's portion as src/bill.stet does, but only counts the other apps. So it takes
 // no longer when many of them overlap.
-part proofs/sweep
+part proofs/causes, proofs/sweep
 
 import ./bill { Account, Heading }
-import ./cause { CauseIndex, Causes }
-import ./model { Layer, Model }
+import ./cause { Cause, CauseIndex, Causes }
+import ./model { Layer, Model, Resource }
 import ./pool { Cost, Pool }
 import ./timeline { AppIndex, Session, Span, Timeline }
 import ./units { Millis }
@@ -58,10 +58,36 @@ spec fn cause_energy(sessions: [Session], layers: [Layer], subject: Subject, cau
   }))
 }
 
+// What the layers would draw if this cause's spans weren't there.
+spec fn energy_without(sessions: [Session], layers: [Layer], subject: Subject, cause: Int) -> Int {
+  layers.sum(layer => sessions.sum(session => session_without(session, layer, subject, cause)))
+}
+
+spec fn session_without(session: Session, layer: Layer, subject: Subject, cause: Int) -> Int {
+  others = spans_without(bill.layer_spans(session, layer), subject, cause)
+  layer.power * bill.time_needed(others, layer.linger, bill.nobody, session.start, session.end)
+}
+
+spec fn spans_without(spans: [Span], subject: Subject, cause: Int) -> [Span] {
+  spans.filter(span => not is_from(span, subject, cause))
+}
+
+// Adds up a figure for the causes that use this resource. `resources` has one for each cause.
+spec fn sum_using(resources: [Resource], resource: Resource, figure: fn(Int) -> Int) -> Int {
+  range_list(0, resources.size)
+    .sum(cause => if resources.get(cause) == resource { figure(cause) } else { 0 })
+}
+
 // ## The replay
 
 pub fn replay(timeline: Timeline, model: Model, app: Size, causes: Causes) -> Breakdown {
   require app < timeline.apps.size
+  require every session in timeline.sessions {
+    have_causes(session.wakes, :processor, app, causes)
+      and have_causes(session.sends, :radio, app, causes)
+  }
+
+  spec resources = causes.list.map(((cause, _)) => resource_of(cause))
   spec subject = Subject {
     app,
     apps: timeline.apps.size,
@@ -88,6 +114,35 @@ pub fn replay(timeline: Timeline, model: Model, app: Size, causes: Causes) -> Br
     energy_is_owed(timeline.sessions, model.layers(), subject, cause)
   }
 
+  // **A cause's saving** is how much less the layers would draw without it.
+  claim every cause, cost in result.costs {
+    cost.saving
+      == bill.energy_above_idle(timeline.sessions, model.layers(), bill.nobody)
+        - energy_without(timeline.sessions, model.layers(), subject, cause)
+  } by {
+    prove cost.saving == total_due(timeline.sessions, model.layers(), subject, :saving(cause))
+    saving_is_real(timeline.sessions, model.layers(), subject, resources, cause)
+  }
+
+  // **Harm.** No cause is said to save more than it's charged, or less than nothing.
+  claim every cause, cost in result.costs { 0 <= cost.saving <= cost.energy } by {
+    saving_is_within_energy(timeline.sessions, model.layers(), subject, cause)
+  }
+
+  // **Adding up.** The requests come to `awake`, and the senders to `sending` and `tail`.
+  claim sum_using(resources, :processor, cause => result.costs.get(cause)?.energy else 0)
+      == result.account.awake by {
+    causes_add_up(timeline.sessions, model.layers(), subject, resources, :processor)
+  }
+
+  claim sum_using(resources, :radio, cause => result.costs.get(cause)?.energy else 0)
+      == result.account.sending + result.account.tail by {
+    causes_add_up(timeline.sessions, model.layers(), subject, resources, :radio)
+  }
+
+  claim result.costs.sum(cost => cost.energy) == bill.exact_share(result.account)
+
+  prove all_explained(timeline.sessions, subject, resources)
   var sweep = Sweep {
     app: u32(app),
     cause_of: causes.of_event,
@@ -115,6 +170,22 @@ pub fn replay(timeline: Timeline, model: Model, app: Size, causes: Causes) -> Br
   }
 
   Breakdown { account: sweep.account, costs }
+}
+
+// Whether each of the app's spans came from an event with a cause that uses this resource.
+fn have_causes(spans: [Span], resource: Resource, app: Size, causes: Causes) -> Bool {
+  spans.all(span => {
+    if span.app != app { return true }
+    some(some(index)) = causes.of_event.get(span.origin) else return false
+    causes.list.get(index) is some((cause, _)) and resource_of(cause) == resource
+  })
+}
+
+fn resource_of(cause: Cause) -> Resource {
+  match cause {
+    :request(_, _) => :processor
+    :sender(_) => :radio
+  }
 }
 
 // Who needs a layer at one moment, and what the app has been charged so far. Between sessions,

@@ -87,6 +87,25 @@ pub fn cause_lines(
   causes: Causes,
   breakdown: Breakdown,
 ) -> List<Text> {
+  // After the headings, there's a row for each of the costliest causes, with its own figures.
+  spec ranked = costliest_first(breakdown.costs)
+  spec shown = min(ranked.size, 1000)
+  claim result.size == 2 + shown + if ranked.size > 1000 { 1 } else { 0 }
+  claim result[0] == run_line(timeline)
+  claim result[1] == row_line(:shares, Row { app, account: breakdown.account })
+  claim every i, index in ranked[..shown] {
+    result[2 + i] == cause_line(causes.list[index].0, causes.list[index].1, breakdown.costs[index])
+  }
+
+  // **Adding up.** REST has all the energy that those rows don't.
+  spec left_over =
+    breakdown.costs.sum(cost => cost.energy) - energy_of(breakdown.costs, ranked[..shown])
+  claim if ranked.size > 1000 {
+    result[1002] == "REST {joules(left_over)} causes={ranked.size - 1000}"
+  } else {
+    left_over == 0
+  }
+
   Breakdown { account, costs } = breakdown
   order = costliest_first(costs)
   listed = order.first_items(max_cause_rows)
@@ -105,11 +124,22 @@ pub fn cause_lines(
   lines
 }
 
-// The sort is stable, so a tie goes to the cause that came first.
+spec fn energy_of(costs: [Cost], indexes: [Int]) -> Int {
+  indexes.sum(index => costs.get(index)?.energy else 0)
+}
+
+// A tie goes to the cause that came first.
 fn costliest_first(costs: [Cost]) -> List<CauseIndex> {
-  var order: List<CauseIndex> = List.filled_by(costs.size, index => index)
-  order.sort_by_int(index => -costs[index].energy)
-  order
+  claim is_permutation(result, range_list(0, costs.size))
+  claim energy_of(costs, result) == costs.sum(cost => cost.energy)
+  claim every i in 1..result.size { costs[result[i - 1]].energy >= costs[result[i]].energy }
+  claim every i in 1..result.size {
+    costs[result[i - 1]].energy != costs[result[i]].energy or result[i - 1] < result[i]
+  }
+
+  var ranks = List.filled_by(costs.size, index => (-costs[index].energy, index))
+  ranks.sort()
+  ranks.map(rank => rank.1)
 }
 
 fn cause_line(cause: Cause, tally: Tally, cost: Cost) -> Text {
