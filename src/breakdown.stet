@@ -213,15 +213,7 @@ fn Sweep.charge_layer(edit self, layer: Layer, sessions: [Session]) {
     @balance(item) == (old self).balance(item) + layer_due(sessions, layer, @subject(), item)
   }
 
-  for at, session in sessions {
-    invariant @is_idle() and @subject() == (old self).subject()
-    invariant every item: Item {
-      @balance(item)
-        == (old self).balance(item) + layer_due(sessions[..at], layer, @subject(), item)
-    }
-
-    @charge_session(layer, session)
-  }
+  for session in sessions { @charge_session(layer, session) }
 }
 
 fn Sweep.charge_session(edit self, layer: Layer, session: Session) {
@@ -237,10 +229,8 @@ fn Sweep.charge_session(edit self, layer: Layer, session: Session) {
   var begun = 0, ended = 0, now = session.start
   var busy_until: Millis = 0  // The app is using the resource until then.
   loop {
-    invariant @subject() == subject and session.start <= now <= session.end
+    // Spans begin in the order of `spans`, and stop needing the layer in that of `ending`.
     invariant 0 <= begun <= spans.size and 0 <= ended <= ending.size
-    invariant every i in 0..begun { spans[i].from <= now }
-    invariant every i in 0..ended { needed_until(ending[i], layer, session) <= now }
     invariant @counts(spans[..begun], ending[..ended])
     invariant is_busy_until(spans[..begun], subject, busy_until)
     invariant every item: Item {
@@ -249,14 +239,8 @@ fn Sweep.charge_session(edit self, layer: Layer, session: Session) {
     }
 
     while spans.get(begun) is some(span) and span.from <= now {
-      invariant @subject() == subject and 0 <= begun <= spans.size
       invariant every i in 0..begun { spans[i].from <= now }
       invariant @counts(spans[..begun], ending[..ended])
-      invariant is_busy_until(spans[..begun], subject, busy_until)
-      invariant every item: Item {
-        @balance(item)
-          == (old self).balance(item) + due(spans, layer, subject, item, session.start, now)
-      }
 
       @add_need(span, 1)
       if span.app == @app { busy_until = max(busy_until, span.to) }
@@ -264,7 +248,6 @@ fn Sweep.charge_session(edit self, layer: Layer, session: Session) {
     }
 
     while ending.get(ended) is some(span) and needed_until(span, layer, session) <= now {
-      invariant @subject() == subject and 0 <= ended <= ending.size
       invariant every i in 0..ended { needed_until(ending[i], layer, session) <= now }
       invariant @counts(spans[..begun], ending[..ended])
       invariant every item: Item {
@@ -278,7 +261,6 @@ fn Sweep.charge_session(edit self, layer: Layer, session: Session) {
 
     if now == session.end {
       prove begun == spans.size and ended == ending.size
-      proof all_have_ended(self, spans, ending)
       return
     }
 
@@ -287,12 +269,14 @@ fn Sweep.charge_session(edit self, layer: Layer, session: Session) {
     if ending.get(ended) is some(span) { next = min(next, needed_until(span, layer, session)) }
     if busy_until > now { next = min(next, busy_until) }
 
-    prove every moment in now..next { @is_at(spans, layer.linger, moment) } by {
-      counts_are_needs(self, spans, ending, begun, ended, layer.linger, moment)
-    }
-
+    // Until `next`, the counters say just who needs the layer, and the app is busy or not
+    // throughout.
     prove every moment in now..next {
       bill.needs(spans, 0, subject.app, moment) == (busy_until > now)
+    }
+
+    prove every moment in now..next { @is_at(spans, layer.linger, moment) } by {
+      counts_are_needs(self, spans, ending, begun, ended, layer.linger, moment)
     }
 
     proof dues_grow(self, spans, layer, busy_until > now, session.start, now, next)

@@ -55,10 +55,6 @@ proof fn alone_is_missed(
       }
     } by {
       prove bill.needs(spans, layer.linger, span.app, moment)
-      prove span.app == subject.app
-      if subject.cause_of.get(span.origin) is some(some(other)) {
-        prove cause_needs(spans, layer.linger, subject, other, moment)
-      }
     }
   }
 }
@@ -156,8 +152,6 @@ proof fn saving_is_within_energy(
         0
           <= power_due(spans, layer, subject, :saving(cause), moment)
           <= power_due(spans, layer, subject, :energy(cause), moment)
-      } by {
-        prove app_power(spans, layer, subject, moment) >= 0
       }
     }
   }
@@ -206,7 +200,6 @@ proof fn moment_adds_up(
   }
 
   if resource == layer.resource and bill.needs(spans, layer.linger, subject.app, moment) {
-    prove members(spans, layer.linger, subject, subject.causes, moment) > 0
     portions_so_far(spans, layer, subject, subject.causes, moment)
     prove sum_using(
       resources,

@@ -61,8 +61,6 @@ proof fn sides_never_fall(counts: [Int], middle: Int) {
     }
   }
 
-  prove sum_before(counts, middle + 1) == counts[middle]
-  prove every i in 0..=middle { sum_before(counts[..middle], i) == sum_before(counts, i) }
   prove every i in 0..counts.size - middle {
     sum_before(counts[middle + 1..], i) == sum_before(counts, middle + 1 + i) - counts[middle]
   }

@@ -154,11 +154,6 @@ spec fn Sweep.is_at(self, spans: [Span], linger: Int, moment: Int) -> Bool {
 
 // ## The steps of a sweep
 
-proof fn all_have_ended(sweep: Sweep, spans: [Span], ending: [Span]) {
-  require is_permutation(ending, spans) and sweep.counts(spans, ending)
-  claim sweep.is_idle()
-}
-
 proof fn counts_are_needs(
   sweep: Sweep,
   spans: [Span],
@@ -183,11 +178,6 @@ proof fn counts_are_needs(
       == spans.count(span => belongs(span, subject, party) and span.from <= moment)
     prove spans_held(ending[..ended], subject, party)
       == ending.count(span => belongs(span, subject, party) and span.to + linger <= moment)
-    prove spans_held(ending[..ended], subject, party)
-      == spans.count(span => belongs(span, subject, party) and span.to + linger <= moment)
-    prove sweep.need(party) == spans.count(
-      span => belongs(span, subject, party) and span.from <= moment < span.to + linger
-    )
   }
 }
 
@@ -218,8 +208,6 @@ proof fn rate_is_due(
       == party_needs(spans, layer.linger, subject, :cause(cause), moment)
   }
 
-  prove sweep.sharers == bill.sharers(spans, layer.linger, subject.apps, moment)
-  prove sweep.place == bill.sharers(spans, layer.linger, subject.app, moment)
   prove every cause in 0..=subject.causes {
     pool.needing(sweep.pool.needs, cause) == members(spans, layer.linger, subject, cause, moment)
   }
