@@ -135,9 +135,13 @@ it.
 **Limits.** A name or a tag is up to 200 printable ASCII characters, with no spaces. A power is up to
 50,000 mW, with three decimal places, and a tail has up to four stages. A run has up to 366 days,
 1,000 apps and a million events, where one for several apps counts once for each. There's room for
-10,000 runs and 10,000 models. A report on a million events takes about a second, or up to 40 s if
-all 1,000 apps overlap throughout. It takes about 80 MB, or over 600 MB if they're all outstanding
-requests with the longest names. If the server hasn't that much, it drops the connection.
+10,000 runs and 10,000 models.
+
+On a million events, SHARES and SAVINGS take about a second and 80 MB, or up to 40 s if all 1,000 apps
+overlap throughout. Other apps don't slow CAUSES in that way. It takes a tenth of a second for 100,000
+outstanding requests, and up to 7 s and 350 MB for a million causes. If a million requests with the
+longest names are outstanding, the server needs about 1.3 GB for SHARES or SAVINGS, and 1.6 GB for
+CAUSES. If it hasn't the memory for a report, it drops the connection.
 
 ## What's proved, and what isn't
 A run's saved events are turned into *spans*, which say when each app used the phone or the radio,
@@ -169,9 +173,21 @@ and the model into *layers* of power. These are proved, for every call that retu
   need in each millisecond. There are at most six layers, and a portion is less than 1 nJ from an
   even split. No app pays more than it would have cost by itself.
 
+**Causes** (src/breakdown.stet, src/pool.stet). These take as given which cause each span is from.
+- The app's `awake`, `sending` and `tail` are the same as in SHARES.
+- A cause's energy is exactly its part of the app's portion, in each millisecond that its own spans
+  need a layer. The odd nanojoules go to the causes that are numbered first.
+- The causes add up exactly to the share: the requests to `awake`, and the senders to `sending` and
+  `tail` together.
+- A cause's saving is exactly how much lower the total is without its spans. It's never negative,
+  and never more than the cause's energy.
+
 **Reports** (src/report.stet)
-- A report has the total, and one row for each app that some work was for, with that app's own
-  figures, largest first. SHARES has the baseline too.
+- SHARES and SAVINGS have the total, and one row for each app that some work was for, with that
+  app's own figures, largest first. SHARES has the baseline too.
+- CAUSES has one row for each of the 1,000 costliest causes, in order, with ties to the one that's
+  numbered first. There's a REST row just when there are more, and it has their number and all the
+  rest of the energy.
 
 **Where the proofs stop.** They begin after a line is parsed, and end before an energy is written in
 joules or a reply is sent. They take the store's word for its tables, and for what's on disk. Those
@@ -182,14 +198,19 @@ it starts. None rules out a panic.
 - That the portions come to the Shapley value, and that the odd nanojoules go to the apps that were
   charged first. Both are compared with a plain phone of five apps that's stepped by the
   millisecond, as are the printed reports.
-- That a command reaches the run and the model that it names, and that confirmed events survive
-  crashes, power failures and races.
+- Finding an app's causes, numbering them in the order that they came, matching each span with its
+  own cause, counting holds and SENTs, and the wording of a cause's row. These are compared with the
+  same plain phone, which finds a cause's saving by running again without it.
+- That a command reaches the run, the model and the app that it names, that a report shows one
+  moment of its run, and that confirmed events survive crashes, power failures and races.
 - That a phone's events are passed to the run that it opened, until that run is deleted or one of
   them conflicts, and never to a later run with the same name.
 - That a deleted run's events are all removed, in little memory.
-- Parsing, the printing of joules, a report's RUN line and its order of ties, and which `ERR` a
+- Parsing, the printing of joules, a report's RUN line, the order of apps that tie, and which `ERR` a
   refusal gets, including both kinds of `ERR busy`.
+- That an app with up to a million outstanding requests is answered in seconds.
 - Counting a run's apps and events for its quota, the other quotas, and that the largest numbers
   don't overflow.
 
-**Checked at run time:** every write is also checked not to alter a saved event.
+**Checked at run time:** every write is also checked not to alter a saved event. Every CAUSES checks
+that each of the app's spans has a cause, and that it's a request for a WAKE and a sender for a SENT.
