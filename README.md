@@ -137,11 +137,11 @@ it.
 1,000 apps and a million events, where one for several apps counts once for each. There's room for
 10,000 runs and 10,000 models.
 
-On a million events, SHARES and SAVINGS take about a second and 80 MB, or up to 40 s if all 1,000 apps
-overlap throughout. Other apps don't slow CAUSES in that way. It takes a tenth of a second for 100,000
-outstanding requests, and up to 7 s and 350 MB for a million causes. If a million requests with the
-longest names are outstanding, the server needs about 1.3 GB for SHARES or SAVINGS, and 1.6 GB for
-CAUSES. If it hasn't the memory for a report, it drops the connection.
+On a million events, SHARES and SAVINGS take 40 to 180 MB and about a second, or up to 40 s if all
+1,000 apps overlap throughout. Other apps don't slow CAUSES in that way. It takes a tenth of a second
+for 100,000 outstanding requests, and up to 7 s and 350 MB for a million causes. But if a million
+requests with the longest names are outstanding, the server needs about 1.3 GB for SHARES or SAVINGS,
+and 1.6 GB for CAUSES. If it hasn't the memory for a report, it drops the connection.
 
 ## What's proved, and what isn't
 A run's saved events are turned into *spans*, which say when each app used the phone or the radio,
