@@ -16,10 +16,18 @@ There are none.
    add up to its `awake`, and the SENT rows to its `sending` and `tail` together.
 8. A cause's saving is what the phone would really have saved without it. It's never negative, and
    never more than that cause's energy.
+9. A request never keeps the phone awake after its time is up, in any report.
+10. Runs that are already saved give the same answers as before, and a phone can still resend their
+    events and go on with them.
 
 ## Other rules
-- Only the phone's restart ends its requests. If the server restarts, or a connection drops, they go
-  on.
+- A request goes on if the server restarts, or a connection drops. Its timeout goes by the times of
+  the run's events, and never by the server's clock.
+- A request whose time is up at the very time of a RESTART, or of the run's last event, has timed out
+  first. So its hold doesn't count in `unreleased`.
+- TIMEOUT comes before FOR. `WAKE gps fix FOR maps TIMEOUT 5` has no timeout, and is for three apps:
+  maps, TIMEOUT and 5.
+- A timeout may reach past the 366 days that a run can last. `TIMEOUT 0` isn't the same as none.
 - A model that could make a saving negative is refused. So the radio's power never rises as it
   lingers, and there's no cost to start it up.
 - A service that did nothing would save only its own work. What it does for apps belongs to those
