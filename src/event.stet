@@ -12,7 +12,10 @@ pub type Action =
   | restart
   | tick  // Nothing happened, but time has passed.
 
-pub data Event { at: Millis, action: Action }
+// `timeout` is how long a WAKE's request may last. It isn't in the case `wake`, whose values are
+// already saved by position.
+pub data Event { at: Millis, action: Action, timeout: Millis? = none }
+  where timeout is none or action is :wake(_, _)
 
 // A wake request is known by who made it, and its tag.
 pub type RequestKey = (Name, Name)

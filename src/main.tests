@@ -309,6 +309,49 @@ test "CAUSES shows one moment of a run that grows and is deleted meanwhile" {
   })
 }
 
+// ## Timeouts
+
+test "a timeout that's missing, malformed, out of range or out of place is refused" {
+  with_server(() => {
+    expect send("phone", "{pixel}\nOPEN r") == "OK\nOK 0 0"
+    for action in [
+      "WAKE a x TIMEOUT",
+      "WAKE a x TIMEOUT -1",
+      "WAKE a x TIMEOUT 1.5",
+      "WAKE a x TIMEOUT FOR b",
+      "WAKE a x TIMEOUT 5 TIMEOUT 5",
+      "WAKE a x TIMEOUT 31622400001",
+      "SENT a 5 TIMEOUT 5",
+    ] {
+      expect send("phone", "1 0 {action}") == "ERR bad"
+    }
+
+    expect send("phone", "1 1000 WAKE a x TIMEOUT 31622400000\n2 3000 TICK") == "OK 1\nOK 2"
+    expect send("team", "SHARES r pixel").ends_with("SHARE a 0.2 awake=0.2 sending=0 tail=0")
+  })
+}
+
+test "a resend with a different timeout, or with none, conflicts" {
+  with_server(() => {
+    expect send("phone", "OPEN r\n1 0 WAKE a x TIMEOUT 500") == "OK 0 0\nOK 1"
+    expect send("phone", "1 0 WAKE a x TIMEOUT 500") == "OK 1"
+    expect send("phone", "1 0 WAKE a x TIMEOUT 600") == "ERR conflict"
+    expect send("phone", "OPEN r\n1 0 WAKE a x") == "OK 1 0\nERR conflict"
+  })
+}
+
+test "a timeout of no length isn't saved as none, nor none as one of no length" {
+  with_server(() => {
+    events = "1 0 WAKE a x TIMEOUT 0\n2 0 WAKE a x"
+    expect send("before", "OPEN r\n{events}") == "OK 0 0\nOK 1\nOK 2"
+    power_loss()
+    start([])
+    expect send("after", "OPEN r\n{events}") == "OK 2 0\nOK 1\nOK 2"
+    altered = each("1 0 WAKE a x", "2 0 WAKE a x TIMEOUT 0")
+    expect send("after", altered) == "ERR conflict"
+  })
+}
+
 // ## Listing and deleting runs
 
 test "a deleted run is gone, even for a phone that has it open" {

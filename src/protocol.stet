@@ -40,14 +40,18 @@ pub fn is_open(line: [u8]) -> Bool { line.words().first() is some(word) and word
 
 fn parse_event(words: [Str]) -> Numbered {
   [number, at, ..] = words else fail Rejection.bad
+  (action, timeout) = parse_action(words[2..])
   Numbered {
     number: EventNumber.of(parse_number(number)) else fail Rejection.bad,
-    event: Event { at: parse_millis(at), action: parse_action(words[2..]) },
+    event: Event { at: parse_millis(at), action, timeout },
   }
 }
 
-fn parse_action(words: [Str]) -> Action {
-  match words {
+// Returns the action, and its timeout if it has one.
+fn parse_action(words: [Str]) -> (Action, Millis?) {
+  action: Action = match words {
+    ["WAKE", by, tag, "TIMEOUT", length, ..] =>
+      return (:wake(parse_work(by, words[5..]), parse_name(tag)), parse_millis(length))
     ["WAKE", by, tag, ..] => :wake(parse_work(by, words[3..]), parse_name(tag))
     ["RELEASE", by, tag] => :release(parse_name(by), parse_name(tag))
     ["SENT", by, length, ..] => :sent(parse_work(by, words[3..]), parse_millis(length))
@@ -55,6 +59,8 @@ fn parse_action(words: [Str]) -> Action {
     ["TICK"] => :tick
     else => fail Rejection.bad
   }
+
+  (action, none)
 }
 
 fn parse_work(by: Str, rest: [Str]) -> Work {

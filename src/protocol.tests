@@ -37,6 +37,21 @@ test "an event has a number and a time, and its work may be for other apps" {
   expect parse("7 1500 SENT location 20 FOR maps taxi") == :event(Numbered { number: 7, event })
 }
 
+test "a WAKE may have a timeout, of up to 366 days" {
+  length = each(0, 10_000, 31_622_400_000)
+  work = Work { by: "gps", on_behalf_of: ["maps"] }
+  event = Event { at: 1500, action: :wake(work, "fix"), timeout: length }
+  expect parse("7 1500 WAKE gps fix TIMEOUT {length} FOR maps")
+    == :event(Numbered { number: 7, event })
+}
+
+test "TIMEOUT is only a name as a who, as a tag and after FOR" {
+  work = Work { by: "TIMEOUT", on_behalf_of: ["maps", "TIMEOUT", "5"] }
+  event = Event { at: 0, action: :wake(work, "TIMEOUT"), timeout: none }
+  expect parse("1 0 WAKE TIMEOUT TIMEOUT FOR maps TIMEOUT 5")
+    == :event(Numbered { number: 1, event })
+}
+
 test "a malformed event is refused" {
   line = each(
     "1",
@@ -50,7 +65,11 @@ test "a malformed event is refused" {
     "1 0 WAKE mail",
     "1 0 WAKE mail sync FOR",
     "1 0 WAKE mail sync maps",
+    "1 0 WAKE mail TIMEOUT 5",
+    "1 0 WAKE mail sync TIMEOUT 5 FOR",
+    "1 0 WAKE mail sync TIMEOUT 5 maps",
     "1 0 RELEASE mail sync FOR maps",
+    "1 0 RELEASE mail sync TIMEOUT 5",
     "1 0 SENT mail long",
   )
   expect parse(line) fails :bad

@@ -1,3 +1,6 @@
+import bytes
+import codec
+import ./helpers { timeline_of }
 import ./protocol
 
 fn with_run() -> State {
@@ -20,6 +23,35 @@ test "an event that's sent again counts once, on whichever page it is" {
   }
 
   expect state.run("r") == Run { serial: 1, events: 300, end: 300, apps: 1, weight: 300 }
+}
+
+// README.md's example, as it was saved before an event could have a timeout.
+const old_page =
+  "815cf1a702ad429bea00c23eaa82dc23bf9860446d61696c4473796e6319e803c21ecd82dc23bf9860446d61696c"
+    + "19e80319d007c23eaa82dc23bf9861446d617073486c6f636174696f6e4366697819a00fc248be446d61696c4473"
+    + "796e6319a00fc21ecd82dc23bf9861446d617073486c6f636174696f6e19f401193075c070ef1960eac0f26b"
+
+test "a run that was saved before timeouts reads as it did, and can be resent and continued" {
+  events: List<Str> = [
+    "0 WAKE mail sync",
+    "1000 SENT mail 1000",
+    "2000 WAKE location fix FOR maps",
+    "4000 RELEASE mail sync",
+    "4000 SENT location 500 FOR maps",
+    "30000 RESTART",
+    "60000 TICK",
+  ]
+
+  var state = with_run()
+  saved = codec.from_hex(old_page) else panic("that's hex")
+  state.pages.put(("r", 0), bytes.read_row<Page>(saved) else panic("an old page can be read"))
+  state.runs.put("r", Run { serial: 1, events: 7, end: 60_000, weight: 7 })
+  expect state.timeline("r").sessions == timeline_of(events).sessions
+
+  for at, event in events { state.record_line("{at + 1} {event}") }
+  expect state.record_line("1 0 WAKE mail sync TIMEOUT 0") fails :conflict
+  state.record_line("8 60000 WAKE mail sync TIMEOUT 5")
+  expect state.run("r").events == 8
 }
 
 test "events come in the order of their numbers and their times" {
