@@ -44,6 +44,17 @@ pub fn Event.payers(self) -> List<Name> {
   }
 }
 
+// When a request's time is up, if it has a timeout. That may be later than a run can last.
+pub data Deadline { at: Size? }
+
+pub fn Event.deadline(self) -> Deadline { Deadline { at: @timeout.map(length => @at + length) } }
+
+// A request times out before any event that has the time of its deadline.
+pub fn Deadline.has_passed(self, now: Millis) -> Bool { @at is some(at) and at <= now }
+
+// When the request ends, if nothing else has ended it before `now`.
+pub fn Deadline.end_by(self, now: Millis) -> Millis { min(@at else now, now) }
+
 // An event counts once, or once for each app if it's for several.
 pub fn Event.weight(self) -> Size {
   match @action {

@@ -2,7 +2,7 @@
 // pays for a piece of work, and when a request ends. It knows nothing of power.
 part proofs/timeline
 
-import ./event { Event, RequestKey, Work, request_key }
+import ./event { Deadline, Event, RequestKey, Work, request_key }
 import ./history { Boot, Use }
 import ./units { Millis, Name }
 
@@ -89,8 +89,9 @@ spec fn shows(spans: [Span], apps: [Name], use: Use) -> Bool {
   }
 }
 
-// A wake request that hasn't ended yet.
-data Request { since: Millis, payers: List<AppIndex>, origin: EventIndex }
+// A wake request that no event has ended yet. One that times out stays until an event would have
+// ended it, and its spans then stop at its deadline. So no queue of deadlines is needed.
+data Request { since: Millis, deadline: Deadline, payers: List<AppIndex>, origin: EventIndex }
 
 // Builds a Timeline an event at a time.
 pub type Builder {
@@ -210,7 +211,7 @@ fn Builder.apply(edit self, event: Event) {
 
   @now = event.at
   match event.action {
-    :wake(work, tag) => @begin_request(work, tag)
+    :wake(work, tag) => @begin_request(work, tag, event.deadline())
     :release(by, tag) => if not @end_request(by, tag) { @stray_releases += 1 }
     :sent(work, length) => @add_transmission(work, length)
     :restart => @restart()
@@ -244,7 +245,7 @@ spec fn closes(session: Session, builder: Builder) -> Bool {
   }
 }
 
-// Requests that are still outstanding count up to the last event.
+// Requests that still have time left count up to the last event.
 pub fn Builder.finish(take self) -> Timeline {
   proved require @is_up_to_date()
   claim result.events == old @events
@@ -267,17 +268,23 @@ pub fn Builder.finish(take self) -> Timeline {
 }
 
 // A request that's made again replaces the first, which lets a service change whom it's for.
-fn Builder.begin_request(edit self, work: Work, tag: Name) {
+fn Builder.begin_request(edit self, work: Work, tag: Name, deadline: Deadline) {
   _ = @end_request(work.by, tag)
   payers = @apps.indexes_of(work.payers())
-  @requests[(work.by, tag)] = Request { since: @now, payers, origin: @position }
+  @requests[(work.by, tag)] = Request { since: @now, deadline, payers, origin: @position }
 }
 
-// Returns false if there's no such request.
+// Returns false if there's no such request, or it has already timed out.
 fn Builder.end_request(edit self, by: Name, tag: Name) -> Bool {
   request = @requests.swap_remove((by, tag)) else return false
-  add_spans(edit @wakes, request.payers, request.since, @now, request.origin)
-  true
+  add_spans(
+    edit @wakes,
+    request.payers,
+    request.since,
+    request.deadline.end_by(@now),
+    request.origin,
+  )
+  not request.deadline.has_passed(@now)
 }
 
 // Any part of the transmission that came before the session began is left out.
@@ -302,7 +309,13 @@ fn Builder.restart(edit self) {
           }))
     }
 
-    add_spans(edit wakes, request.payers, request.since, @now, request.origin)
+    add_spans(
+      edit wakes,
+      request.payers,
+      request.since,
+      request.deadline.end_by(@now),
+      request.origin,
+    )
   }
 
   wakes.sort_by_int(span => span.from)

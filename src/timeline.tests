@@ -45,6 +45,38 @@ test "a restart ends every request, and a release after it finds nothing" {
   expect timeline_of(lines).stray_releases == 1
 }
 
+test "a request ends when its time is up, whatever comes after" {
+  later = each("TICK", "RELEASE a x", "WAKE a x TIMEOUT 0", "RESTART")
+  expect wakes(["1 WAKE a x TIMEOUT 3 FOR b c", "9 {later}"])[0].starts_with("b 1-4, c 1-4")
+}
+
+test "a request that has time left ends like any other" {
+  later = each("TICK", "RELEASE a x", "RESTART")
+  expect wakes(["1 WAKE a x TIMEOUT 31622400000", "9 {later}"])[0] == "a 1-9"
+}
+
+test "a release is a stray one from the moment that the time is up" {
+  (at, strays) = each((3, 0), (4, 1), (5, 1))
+  expect timeline_of(["1 WAKE a x TIMEOUT 3", "{at} RELEASE a x"]).stray_releases == strays
+}
+
+test "a request that's replaced takes the new timeout, or none" {
+  (timeout, end) = each(("TIMEOUT 1", 3), ("TIMEOUT 5", 7), ("", 9))
+  expect wakes(["1 WAKE a x TIMEOUT 3", "2 WAKE a x {timeout}", "9 TICK"]) == ["a 1-2, a 2-{end}"]
+}
+
+test "a timeout doesn't reach a later request, after a release or a restart" {
+  expect wakes(["1 WAKE a x TIMEOUT 5", "2 RELEASE a x", "3 WAKE a x", "9 TICK"])
+    == ["a 1-2, a 3-9"]
+  expect wakes(["1 WAKE a x TIMEOUT 5", "2 RESTART", "3 WAKE a x", "9 TICK"]) == ["a 1-2", "a 3-9"]
+}
+
+test "the longest timeout fits at the end of the longest run" {
+  year = units.max_millis
+  expect wakes(["{year - 1} WAKE a x TIMEOUT {year}", "{year} WAKE a y TIMEOUT {year}"])
+    == ["a {year - 1}-{year}, a {year}-{year}"]
+}
+
 test "a transmission reaches back from its end, but not past the start of its session" {
   expect sends(["3 SENT a 1", "4 SENT b 10", "5 RESTART", "7 SENT a 4"])
     == ["b 0-4, a 2-3", "a 5-7"]
