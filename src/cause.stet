@@ -1,6 +1,6 @@
 // Sorts the work that's charged to one app into causes, and follows each request's holds. It knows
 // nothing of power.
-import ./event { Event, Work }
+import ./event { Deadline, Event, Work }
 import ./units { Millis, Name }
 
 // A cause is all of the app's WAKEs with one who and tag, or all of its SENTs with one who.
@@ -23,12 +23,15 @@ pub data Causes {
   of_event: List<CauseIndex?>,  // For each of the run's events, its cause if it was for the app.
 }
 
+// One that times out stays until an event would have ended it, and then counts up to its deadline.
+data Hold { since: Millis, deadline: Deadline }
+
 // Finds an app's causes an event at a time.
 pub type Tracker {
   app: Name,
   tallies: Map<Cause, Tally> = Map(),
   of_event: List<CauseIndex?> = [],
-  held_since: Map<CauseIndex, Millis> = Map(),  // The holds that haven't ended yet.
+  holds: Map<CauseIndex, Hold> = Map(),  // Those that no event has ended yet.
   now: Millis = 0,
 }
 
@@ -39,7 +42,7 @@ pub fn Tracker.add(edit self, event: Event) {
   var cause: CauseIndex? = none
   match event.action {
     :wake(work, tag) => if @is_for_app(work) {
-      cause = @hold(work.by, tag)
+      cause = @hold(work.by, tag, event.deadline())
     } else {
       @release(work.by, tag)
     }
@@ -59,24 +62,33 @@ pub fn Tracker.finish(take self) -> Causes {
 
 fn Tracker.is_for_app(self, work: Work) -> Bool { work.payers().has(@app) }
 
-// Begins a hold, or continues the one that's under way.
-fn Tracker.hold(edit self, by: Name, tag: Name) -> CauseIndex {
+// Begins a hold, or continues one that hasn't timed out.
+fn Tracker.hold(edit self, by: Name, tag: Name, deadline: Deadline) -> CauseIndex {
   index = @tallies.position_or_insert(:request(by, tag), Tally {})
-  if not @held_since.has(index) { @held_since[index] = @now }
+  var since = @now
+  if @holds.get(index) is some(hold) {
+    if hold.deadline.has_passed(@now) {
+      @tallies.value_at(index).add_hold(hold, @now)
+    } else {
+      since = hold.since
+    }
+  }
+
+  @holds[index] = Hold { since, deadline }
   index
 }
 
 fn Tracker.release(edit self, by: Name, tag: Name) {
   index = @tallies.position(:request(by, tag)) else return
-  since = @held_since.swap_remove(index) else return
-  @tallies.value_at(index).add_hold(since, @now)
+  hold = @holds.swap_remove(index) else return
+  @tallies.value_at(index).add_hold(hold, @now)
 }
 
 fn Tracker.cut_holds(edit self) {
-  for index, since in replace(edit @held_since, Map()) {
+  for index, hold in replace(edit @holds, Map()) {
     edit tally = @tallies.value_at(index)
-    tally.add_hold(since, @now)
-    tally.unreleased += 1
+    tally.add_hold(hold, @now)
+    if not hold.deadline.has_passed(@now) { tally.unreleased += 1 }
   }
 }
 
@@ -86,7 +98,8 @@ fn Tracker.send(edit self, by: Name) -> CauseIndex {
   index
 }
 
-fn Tally.add_hold(edit self, from: Millis, to: Millis) {
+fn Tally.add_hold(edit self, hold: Hold, now: Millis) {
+  (from, to) = (hold.since, hold.deadline.end_by(now))
   if @count == 0 or to - from > @longest {
     @longest = to - from
     @longest_from = from

@@ -41,6 +41,21 @@ test "a hold is unreleased only if a restart or the end of the run cuts it off" 
   expect tally(["1 WAKE a x", "2 RELEASE a x"]).unreleased == 0
 }
 
+test "a hold that times out isn't unreleased, even at the time of a restart or the last event" {
+  last = each("RESTART", "TICK")
+  expect tally(["1 WAKE a x TIMEOUT 3", "{each(4, 9)} {last}"])
+    == Tally { count: 1, held: 3, longest: 3, longest_from: 1 }
+  expect tally(["1 WAKE a x TIMEOUT 3", "3 {last}"])
+    == Tally { count: 1, unreleased: 1, held: 2, longest: 2, longest_from: 1 }
+}
+
+test "a WAKE continues a hold only before its time is up" {
+  expect tally(["1 WAKE a x TIMEOUT 3", "3 WAKE a x TIMEOUT 3", "9 TICK"])
+    == Tally { count: 1, held: 5, longest: 5, longest_from: 1 }
+  expect tally(["1 WAKE a x TIMEOUT 3", "{each(4, 5)} WAKE a x TIMEOUT 3", "9 TICK"])
+    == Tally { count: 2, held: 6, longest: 3, longest_from: 1 }
+}
+
 test "of the longest holds the earliest is named, even if they have no length" {
   expect tally(["1 WAKE a x", "3 RELEASE a x", "3 WAKE a x", "5 RELEASE a x"])
     == Tally { count: 2, held: 4, longest: 2, longest_from: 1 }

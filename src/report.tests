@@ -99,6 +99,39 @@ test "the odd nanojoules and a tie both go to the causes that came first" {
   ]
 }
 
+test "one request is released before its time is up, and another too late" {
+  events: List<Str> = [
+    "0 WAKE mail a TIMEOUT 5000",
+    "2000 RELEASE mail a",
+    "3000 WAKE mail a",
+    "7000 RELEASE mail a",
+    "8000 WAKE mail b TIMEOUT 1000",
+    "9000 RELEASE mail b",
+  ]
+
+  expect causes_report(events, "mail") == [
+    "RUN ms=9000 restarts=0 stray_releases=1",
+    "SHARE mail 0.7 awake=0.7 sending=0 tail=0",
+    "WAKE mail a 0.6 saving=0.6 holds=2 unreleased=0 held=6000 longest=4000 from=3000",
+    "WAKE mail b 0.1 saving=0.1 holds=1 unreleased=0 held=1000 longest=1000 from=8000",
+  ]
+}
+
+test "one timeout is taken away, and another has no length" {
+  events: List<Str> = [
+    "0 WAKE chat push TIMEOUT 1000",
+    "500 WAKE chat push",
+    "3000 WAKE chat ping TIMEOUT 0",
+  ]
+
+  expect causes_report(events, "chat") == [
+    "RUN ms=3000 restarts=0 stray_releases=0",
+    "SHARE chat 0.3 awake=0.3 sending=0 tail=0",
+    "WAKE chat push 0.3 saving=0.3 holds=1 unreleased=1 held=3000 longest=3000 from=0",
+    "WAKE chat ping 0 saving=0 holds=1 unreleased=0 held=0 longest=0 from=3000",
+  ]
+}
+
 // Mail holds the tags t1, t2 and so on, one after another, for a millisecond each.
 fn tags_in_turn(tags: Size) -> List<Text> {
   List
