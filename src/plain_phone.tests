@@ -9,10 +9,11 @@ import ./report
 type App = a | b | c | d | e
 type Tag = x | y
 type Small = Int where 0 <= it <= 6
+type Timeout = Int where 0 <= it <= 12
 type Apps = List<App> where it.size <= 5
 
 type Deed =
-  | wake(by: App, tag: Tag, on_behalf_of: Apps)
+  | wake(by: App, tag: Tag, timeout: Timeout?, on_behalf_of: Apps)
   | release(by: App, tag: Tag)
   | sent(by: App, length: Small, on_behalf_of: Apps)
   | restart
@@ -41,8 +42,9 @@ fn Phone.draw(self, steps: [Step], active: [App], now: Int) -> Draw {
     time += step.pause
     if time > now and step.deed is :restart { break }
     match step.deed {
-      :wake(by, tag, others) => if time <= now {
-        if is_wanted(by, others, active) {
+      :wake(by, tag, timeout, others) => if time <= now {
+        is_up = timeout is some(length) and time + length <= now
+        if is_wanted(by, others, active) and not is_up {
           _ = held.add((by, tag))
         } else {
           held.swap_remove((by, tag))
@@ -161,7 +163,7 @@ fn charged_apps(steps: [Step]) -> List<App> {
   var apps = List<App>()
   for step in steps {
     match step.deed {
-      :wake(by, _, others) | :sent(by, _, others) => {
+      :wake(by, _, _, others) | :sent(by, _, others) => {
         if others.is_empty() { _ = apps.push_unique(by) }
         for app in others { _ = apps.push_unique(app) }
       }
@@ -172,13 +174,52 @@ fn charged_apps(steps: [Step]) -> List<App> {
   apps
 }
 
+// ## Timeouts
+
+// The same run with no timeouts, from a phone that counts each one down and sends a RELEASE at
+// zero.
+fn with_releases(steps: [Step]) -> List<Step> {
+  var plain = List<Step>(), timers = Map<(App, Tag), Int>()
+  for step in steps {
+    for _ in 0..step.pause {
+      plain.push(Step { pause: 1, deed: :tick })
+      for _, edit left in timers { left -= 1 }
+      plain.append(ring(edit timers))
+    }
+
+    var deed = step.deed
+    match step.deed {
+      :wake(by, tag, timeout, others) => {
+        timers.swap_remove((by, tag))
+        if timeout is some(length) { timers[(by, tag)] = length }
+        deed = :wake(by, tag, none, others)
+      }
+      :release(by, tag) => timers.swap_remove((by, tag))
+      :restart => timers = Map()
+      :sent(_, _, _) | :tick => {}
+    }
+
+    plain.push(Step { pause: 0, deed })
+    plain.append(ring(edit timers))
+  }
+
+  plain
+}
+
+// Releases the requests whose timers have run out.
+fn ring(edit timers: Map<(App, Tag), Int>) -> List<Step> {
+  due = timers.filter((_, left) => left == 0).keys()
+  timers.retain((_, left) => left > 0)
+  due.map(((by, tag)) => Step { pause: 0, deed: :release(by, tag) })
+}
+
 // ## An app's causes
 
 data Cause { by: App, tag: Tag? }  // A sender has no tag.
 
 fn cause_of(deed: Deed, app: App) -> Cause? {
   match deed {
-    :wake(by, tag, others) if is_wanted(by, others, [app]) => Cause { by, tag }
+    :wake(by, tag, _, others) if is_wanted(by, others, [app]) => Cause { by, tag }
     :sent(by, _, others) if is_wanted(by, others, [app]) => Cause { by, tag: none }
     else => none
   }
@@ -195,8 +236,8 @@ fn without(steps: [Step], app: App, dropped: [Cause]) -> List<Step> {
   steps.map(step => {
     if not dropped.any(cause => cause_of(step.deed, app) == cause) { return step }
     deed: Deed = match step.deed {
-      :wake(by, tag, apps) if apps.all(each => each == app) => :release(by, tag)
-      :wake(by, tag, apps) => :wake(by, tag, apps.filter(each => each != app))
+      :wake(by, tag, _, apps) if apps.all(each => each == app) => :release(by, tag)
+      :wake(by, tag, timeout, apps) => :wake(by, tag, timeout, apps.filter(each => each != app))
       :sent(_, _, apps) if apps.all(each => each == app) => :tick
       :sent(by, length, apps) => :sent(by, length, apps.filter(each => each != app))
       else => step.deed
@@ -241,13 +282,13 @@ data Hold { from: Int, length: Int, is_released: Bool }
 fn holds_of(steps: [Step], app: App, request: Cause) -> List<Hold> {
   var time = 0, holds = List<Hold>()
   var since: Int? = none
-  for step in steps {
+  for step in with_releases(steps) {
     time += step.pause
     if cause_of(step.deed, app) == request {
       since = since else time
     } else if since is some(from) {
       is_released = match step.deed {
-        :wake(by, tag, _) | :release(by, tag) => Cause { by, tag } == request
+        :wake(by, tag, _, _) | :release(by, tag) => Cause { by, tag } == request
         else => false
       }
 
@@ -284,7 +325,8 @@ fn lines_of(steps: [Step]) -> List<Text> {
   for step in steps {
     time += step.pause
     lines.push(match step.deed {
-      :wake(by, tag, others) => "{time} WAKE {by.name} {tag.name}{for_clause(others)}"
+      :wake(by, tag, timeout, others) =>
+        "{time} WAKE {by.name} {tag.name}{timeout_clause(timeout)}{for_clause(others)}"
       :release(by, tag) => "{time} RELEASE {by.name} {tag.name}"
       :sent(by, length, others) => "{time} SENT {by.name} {length}{for_clause(others)}"
       :restart => "{time} RESTART"
@@ -294,6 +336,8 @@ fn lines_of(steps: [Step]) -> List<Text> {
 
   lines
 }
+
+fn timeout_clause(timeout: Timeout?) -> Text { timeout.map(length => " TIMEOUT {length}") else "" }
 
 fn for_clause(apps: [App]) -> Text {
   if apps.is_empty() { "" } else { " FOR " + apps.map(app => app.name).join(" ") }
@@ -475,4 +519,37 @@ test "CAUSES prints the lines that SHARES does, and a plain phone's row for each
     expect report.cause_lines(timeline, app.name, causes_of(events, app.name), real)
       == headings + rows.sorted().map(row => row.2)
   }
+}
+
+// SHARES, SAVINGS, and CAUSES for each app.
+fn all_reports(phone: Phone, steps: [Step]) -> List<List<Text>> {
+  lines = lines_of(steps)
+  events = lines.map(line => line[..])
+  timeline = timeline_of(events)
+  (real, _) = real_bill(phone, steps, 1)
+  report.Kind.all.map(kind => report.lines(kind, timeline, real)) + charged_apps(steps).map(app => {
+    costs = real_breakdown(phone, steps, 1, app)
+    report.cause_lines(timeline, app.name, causes_of(events, app.name), costs)
+  })
+}
+
+// With only one who, a request is often released or replaced around the time that it's up.
+fn by_one(steps: [Step]) -> List<Step> {
+  steps.map(step => {
+    deed: Deed = match step.deed {
+      :wake(_, tag, timeout, others) => :wake(:a, tag, timeout, others)
+      :release(_, tag) => :release(:a, tag)
+      else => step.deed
+    }
+
+    Step { ..step, deed }
+  })
+}
+
+test "every report is just as if each request was released when its time was up" (
+  phone: Phone,
+  steps: Steps,
+) {
+  expect all_reports(phone, steps) == all_reports(phone, with_releases(steps))
+  expect all_reports(phone, by_one(steps)) == all_reports(phone, with_releases(by_one(steps)))
 }
