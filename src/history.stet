@@ -42,13 +42,21 @@ pub spec fn past_boots(events: [Event]) -> [Boot] {
 pub spec data Use { app: Name, from: Int, to: Int }
 
 // A request lasts from its WAKE until it's released or replaced, or else to the end of its boot.
+// But it ends sooner if its time is up.
 pub spec fn is_request(boot: Boot, use: Use) -> Bool {
   any i, event in boot.events {
     event.action is :wake(work, tag)
       and is_for(work, use.app)
       and use.from == event.at
-      and use.to == (first_mention(boot.events[i + 1..], (work.by, tag)) else boot.end)
+      and use.to
+        == sooner(time_up(event), first_mention(boot.events[i + 1..], (work.by, tag)) else boot.end)
   }
+}
+
+pub spec fn time_up(wake: Event) -> Int? { wake.at + (try wake.timeout) }
+
+pub spec fn sooner(limit: Int?, end: Int) -> Int {
+  if limit is some(time) and time < end { time } else { end }
 }
 
 // The time of the first of these events that releases or makes this request.

@@ -110,6 +110,7 @@ pub type Builder {
 }
   claim @start <= @now and lie_within(@wakes, @start, @now) and lie_within(@sends, @start, @now)
   claim every _, request in @requests { @start <= request.since <= @now }
+  claim every _, request in @requests { request.since <= (request.deadline.at else @now) }
   claim are_below(@wakes, @apps.names.size) and are_below(@sends, @apps.names.size)
   claim every _, request in @requests {
     every app in request.payers { app < @apps.names.size }
@@ -172,6 +173,7 @@ fn Builder.apply(edit self, event: Event) {
   claim if event.action is :wake(work, tag) {
     @requests.get((work.by, tag)) is some(request)
       and request.since == event.at
+      and request.deadline.at == history.time_up(event)
       and are_payers(request.payers, @apps.names, work)
   }
 
@@ -190,7 +192,9 @@ fn Builder.apply(edit self, event: Event) {
   claim if event.action is :restart {
     @finished.last() is some(session) and closes(session, old self)
   } else if request_key(event.action) is some(key) and (old @requests).get(key) is some(request) {
-    @wakes == old @wakes + spans_for(request.payers, request.since, event.at, request.origin)
+    @wakes
+      == old @wakes
+        + spans_for(request.payers, request.since, request.end(event.at), request.origin)
   } else {
     @wakes == old @wakes
   }
@@ -232,13 +236,17 @@ spec fn spans_for(apps: [AppIndex], from: Millis, to: Millis, origin: EventIndex
   apps.map(app => Span { app, from, to, origin })
 }
 
-// Whether the session has just the builder's spans, and its outstanding requests up to the end.
+// Where its spans stop, if an event ends it at this time.
+spec fn Request.end(self, now: Millis) -> Millis { history.sooner(@deadline.at, now) }
+
+// Whether the session has just the builder's spans, and those of the requests that its end ends.
 spec fn closes(session: Session, builder: Builder) -> Bool {
   is_permutation(session.sends, builder.sends) and every span: Span {
     session.wakes.has(span)
       == (builder.wakes.has(span)
-        or (span.to == session.end and any _, request in builder.requests {
+        or (any _, request in builder.requests {
           span.from == request.since
+            and span.to == request.end(session.end)
             and span.origin == request.origin
             and request.payers.has(span.app)
         }))
@@ -269,6 +277,8 @@ pub fn Builder.finish(take self) -> Timeline {
 
 // A request that's made again replaces the first, which lets a service change whom it's for.
 fn Builder.begin_request(edit self, work: Work, tag: Name, deadline: Deadline) {
+  proved require @now <= (deadline.at else @now)
+
   _ = @end_request(work.by, tag)
   payers = @apps.indexes_of(work.payers())
   @requests[(work.by, tag)] = Request { since: @now, deadline, payers, origin: @position }
@@ -301,9 +311,10 @@ fn Builder.restart(edit self) {
     invariant every span: Span {
       wakes.has(span)
         == ((old @wakes).has(span)
-          or (span.to == @now and any key, done in @requests {
+          or (any key, done in @requests {
             not _rest.has(key)
               and span.from == done.since
+              and span.to == done.end(@now)
               and span.origin == done.origin
               and done.payers.has(span.app)
           }))

@@ -7,17 +7,20 @@ spec fn has_ended(events: [Event], use: Use) -> Bool {
     event.action is :wake(work, tag)
       and history.is_for(work, use.app)
       and use.from == event.at
-      and history.first_mention(events[i + 1..], (work.by, tag)) == use.to
+      and history.first_mention(events[i + 1..], (work.by, tag)) is some(end)
+      and use.to == history.sooner(history.time_up(event), end)
   }
 }
 
-// Whether this is a request that none of these events has ended.
-spec fn is_outstanding(events: [Event], key: RequestKey, app: Name, since: Int) -> Bool {
+// Whether there's a request that none of these events has ended, and that would come to this use if
+// one ended it at `end`. Its time may already be up.
+spec fn is_pending(events: [Event], key: RequestKey, use: Use, end: Int) -> Bool {
   any i, event in events {
     event.action is :wake(work, tag)
       and (work.by, tag) == key
-      and history.is_for(work, app)
-      and since == event.at
+      and history.is_for(work, use.app)
+      and use.from == event.at
+      and use.to == history.sooner(history.time_up(event), end)
       and history.first_mention(events[i + 1..], key) is none
   }
 }
@@ -26,10 +29,11 @@ spec fn names_app(indexes: [AppIndex], apps: [Name], app: Name) -> Bool {
   any index in indexes { apps.get(index) == app }
 }
 
-spec fn Builder.holds(self, key: RequestKey, app: Name, since: Int) -> Bool {
+spec fn Builder.holds(self, key: RequestKey, use: Use, end: Int) -> Bool {
   @requests.get(key) is some(request)
-    and request.since == since
-    and names_app(request.payers, @apps.names, app)
+    and use.from == request.since
+    and use.to == history.sooner(request.deadline.at, end)
+    and names_app(request.payers, @apps.names, use.app)
 }
 
 // Whether the session that's under way is this one, so far.
@@ -44,7 +48,9 @@ spec fn Builder.is_in(self, boot: Boot) -> Bool {
     })
     and every key: RequestKey {
       every use: Use {
-        @holds(key, use.app, use.from) == is_outstanding(boot.events, key, use.app, use.from)
+        every end: Int {
+          @holds(key, use, end) == is_pending(boot.events, key, use, end)
+        }
       }
     }
 }
@@ -53,19 +59,22 @@ proof fn one_more_event(events: [Event], next: Event) {
   claim every use: Use {
     has_ended(events + [next], use)
       == (has_ended(events, use)
-        or (request_key(next.action) is some(key)
-          and use.to == next.at
-          and is_outstanding(events, key, use.app, use.from)))
+        or (request_key(next.action) is some(key) and is_pending(events, key, use, next.at)))
   }
 
   claim every key: RequestKey {
     every use: Use {
-      is_outstanding(events + [next], key, use.app, use.from)
-        == if request_key(next.action) == key {
-          next.action is :wake(work, _) and history.is_for(work, use.app) and use.from == next.at
-        } else {
-          is_outstanding(events, key, use.app, use.from)
-        }
+      every end: Int {
+        is_pending(events + [next], key, use, end)
+          == if request_key(next.action) == key {
+            next.action is :wake(work, _)
+              and history.is_for(work, use.app)
+              and use.from == next.at
+              and use.to == history.sooner(history.time_up(next), end)
+          } else {
+            is_pending(events, key, use, end)
+          }
+      }
     }
   }
 }
@@ -77,9 +86,7 @@ proof fn closed_session_tells(builder: Builder, boot: Boot, session: Session) {
   spec apps = builder.apps.names
   prove every key: RequestKey {
     every use: Use {
-      if builder.holds(key, use.app, use.from) and use.to == session.end {
-        shows(session.wakes, apps, use)
-      }
+      if builder.holds(key, use, session.end) { shows(session.wakes, apps, use) }
     }
   } by {
     if builder.requests.get(key) is some(request)
@@ -87,7 +94,7 @@ proof fn closed_session_tells(builder: Builder, boot: Boot, session: Session) {
       prove session.wakes.has(Span {
         app,
         from: request.since,
-        to: session.end,
+        to: request.end(session.end),
         origin: request.origin,
       })
     }
@@ -96,8 +103,7 @@ proof fn closed_session_tells(builder: Builder, boot: Boot, session: Session) {
   prove every use: Use {
     shows(session.wakes, apps, use)
       == (shows(builder.wakes, apps, use)
-        or (use.to == session.end
-          and any key: RequestKey { builder.holds(key, use.app, use.from) }))
+        or any key: RequestKey { builder.holds(key, use, session.end) })
   }
 
   prove every use: Use {
