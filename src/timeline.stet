@@ -49,6 +49,18 @@ pub type Timeline {
   // It has a session for each boot, whose spans are just that boot's requests and transmissions.
   claim tell(@sessions, @apps, history.boots(@events))
   claim @end == history.latest_boot(@events).end
+  // **Harm.** No request keeps the phone awake after its time is up.
+  claim every session in @sessions { keep_timeouts(session.wakes, @events) }
+
+// Whether each span came from a WAKE, and goes on for no longer after it than its timeout allows.
+spec fn keep_timeouts(spans: [Span], events: [Event]) -> Bool {
+  every span in spans {
+    events.get(span.origin) is some(event)
+      and event.action is :wake(_, _)
+      and span.from == event.at
+      and if event.timeout is some(length) { span.to - span.from <= length }
+  }
+}
 
 spec fn lists_charged(apps: [Name], events: [Event]) -> Bool {
   every app: Name {
@@ -122,6 +134,7 @@ pub spec fn Builder.is_up_to_date(self) -> Bool {
   lists_charged(@apps.names, @events)
     and tell(@finished, @apps.names, history.past_boots(@events))
     and @is_in(history.latest_boot(@events))
+    and @keeps_timeouts(@events)
 }
 
 pub fn Builder.new() -> Builder {
@@ -145,13 +158,14 @@ pub fn Builder.add(edit self, event: Event) {
   prove lists_charged(@apps.names, @events + [event])
   prove tell(before.finished, @apps.names, history.past_boots(@events))
   prove @is_in(history.latest_boot(@events + [event]))
+  prove @keeps_timeouts(@events + [event])
   @events = proof_only(@events + [event])
 }
 
 // Takes one step. `add` proves that these steps come to what src/history.stet says.
 fn Builder.apply(edit self, event: Event) {
   require event.at >= @now
-  claim @events == old @events
+  claim @events == old @events and @position == old @position + 1
 
   // **Restarts.** A restart closes the session at its own time, and leaves nothing outstanding.
   claim if event.action is :restart {
@@ -174,6 +188,7 @@ fn Builder.apply(edit self, event: Event) {
     @requests.get((work.by, tag)) is some(request)
       and request.since == event.at
       and request.deadline.at == history.time_up(event)
+      and request.origin == old @position
       and are_payers(request.payers, @apps.names, work)
   }
 
@@ -203,6 +218,14 @@ fn Builder.apply(edit self, event: Event) {
   claim event.action is :restart or every key: RequestKey {
     request_key(event.action) == key or @requests.get(key) == (old @requests).get(key)
   }
+
+  // **Strays.** A release is stray just if there's no such request, or its time is up.
+  spec is_stray = event.action is :release(by, tag) and match (old @requests).get((by, tag)) {
+    some(request) => request.deadline.at is some(time_up) and event.at >= time_up
+    none => true
+  }
+
+  claim @stray_releases == old @stray_releases + Int(is_stray)
 
   // **Transmissions.** One ends at its event, and reaches back as far as its session allows.
   claim if event.action is :sent(_, length) {

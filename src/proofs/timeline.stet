@@ -55,6 +55,19 @@ spec fn Builder.is_in(self, boot: Boot) -> Bool {
     }
 }
 
+// Whether its spans keep their WAKEs' timeouts, and its requests will.
+spec fn Builder.keeps_timeouts(self, events: [Event]) -> Bool {
+  @position == events.size
+    and keep_timeouts(@wakes, events)
+    and (every session in @finished { keep_timeouts(session.wakes, events) })
+    and every _, request in @requests {
+      events.get(request.origin) is some(event)
+        and event.action is :wake(_, _)
+        and request.since == event.at
+        and request.deadline.at == history.time_up(event)
+    }
+}
+
 proof fn one_more_event(events: [Event], next: Event) {
   claim every use: Use {
     has_ended(events + [next], use)
