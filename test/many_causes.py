@@ -1,6 +1,6 @@
 #!/usr/bin/env python3
-# An app that leaks a new tag every time has to be answered in seconds, even if its run is full or
-# all the other apps overlap it. The test runner sets PROGRAM and PORT.
+# An app that leaks a new tag every time has to be answered in seconds, even if its run is full, all
+# the other apps overlap it or each request has a timeout. The test runner sets PROGRAM and PORT.
 import os
 import socket
 import subprocess
@@ -42,6 +42,10 @@ def causes(run, actions):
     return rows + [rest]
 
 
+def timeout(at):
+    return 1 + at * 7919 % 1_200_000
+
+
 def nanojoules(joules):
     return int(Decimal(joules) * 10**9)
 
@@ -60,5 +64,13 @@ try:
     crowd = (f"SENT app-{at % 999} 50" if at % 10 else f"WAKE leaky t{at}" for at in range(EVENTS))
     rows = causes("crowded", crowd)
     assert rows[-1][2] == "causes=99000", rows[-1]
+
+    # These time out in no particular order, and some still have time left at the end.
+    rows = causes("timed", (f"WAKE leaky t{at} TIMEOUT {timeout(at)}" for at in range(EVENTS)))
+    assert rows[-1][2] == "causes=999000", rows[-1]
+    for row in rows[:-1]:
+        at = int(row[2][1:])
+        held = min(timeout(at), EVENTS - 1 - at)
+        assert row[5:8] == ["holds=1", f"unreleased={int(held < timeout(at))}", f"held={held}"], row
 finally:
     server.kill()
