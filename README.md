@@ -80,10 +80,11 @@ the RUN line and the app's SHARE line, and then a row for each cause, even one t
 - **`saving`** is how much lower the total would be without this cause. Work for several apps would
   still be done for the others.
 - **A hold** begins with a WAKE for the app, and goes on through any WAKE that replaces the request
-  and is still for the app. It ends at the RELEASE, at a replacing WAKE that isn't for the app, at a
-  restart, or at the run's last event. `unreleased` counts those that ended in the last two ways. A
-  hold of no length counts too. `held` is their total length, `longest` is the longest one's, and
-  `from` is when that one began, the earliest on a tie. `count` is the number of SENTs.
+  and is still for the app. It ends at the RELEASE, when the request's time is up, at a replacing
+  WAKE that isn't for the app, at a restart, or at the run's last event. `unreleased` counts those
+  that ended in the last two ways. A hold of no length counts too. `held` is their total length,
+  `longest` is the longest one's, and `from` is when that one began, the earliest on a tie. `count`
+  is the number of SENTs.
 - **The costliest cause is first,** and ties go to the one that came first. After 1,000 rows, any
   other causes make one REST row, with their energy and their number.
 
@@ -98,16 +99,21 @@ restart. `OK number` means that the event is on disk.
 | Line | Meaning |
 |-|-|
 | `OPEN run` | Begins or resumes a run. The reply has the number and the time of its last event |
-| `n ms WAKE who tag [FOR app…]` | Asks to stay awake. It replaces any request with the same who and tag |
+| `n ms WAKE who tag [TIMEOUT length] [FOR app…]` | Asks to stay awake, for at most `length` ms if it has a timeout. It replaces any request with the same who and tag, and that one's timeout |
 | `n ms RELEASE who tag` | Ends that request. If there's none, it only counts in `stray_releases` |
 | `n ms SENT who length [FOR app…]` | A transmission of `length` ms has just ended. Any part from before the run or the last restart is left out |
 | `n ms RESTART` | The phone restarted, which ends every request and the radio's tail |
 | `n ms TICK` | Time has passed |
 
+When a request's time is up, it ends just as if it had been released then, before any later-numbered
+event with that time. So a RELEASE from then on is a stray one, and a WAKE begins a new hold. Timing
+out isn't an event: it has no number, and uses none of the run's quota.
+
 After a lost connection, open the run again and go on. It's safe to send an event twice. But a
-different event under a used number gets `ERR conflict`, and the events after it get `ERR missing`
-until the next OPEN. A report stops at the run's last event, so finish with a TICK that's late
-enough for the last tail.
+different event under a used number gets `ERR conflict`, even if only its timeout differs, and the
+events after it get `ERR missing` until the next OPEN. A report stops at the run's last event, where
+a request that has time left is still outstanding. So finish with a TICK that's late enough for the
+last tail and the last timeout.
 
 If an event is refused, as one with a space in its tag is, the events after it get `ERR gap`. To go
 on, send a corrected event, or a TICK, under the refused one's number, and then resend the rest. Give
@@ -133,15 +139,16 @@ none of its replies for a minute. If it has no room for a connection, it sends `
 it.
 
 **Limits.** A name or a tag is up to 200 printable ASCII characters, with no spaces. A power is up to
-50,000 mW, with three decimal places, and a tail has up to four stages. A run has up to 366 days,
-1,000 apps and a million events, where one for several apps counts once for each. There's room for
-10,000 runs and 10,000 models.
+50,000 mW, with three decimal places, and a tail has up to four stages. A timeout is from 0 to 366
+days. A run has up to 366 days, 1,000 apps and a million events, where one for several apps counts
+once for each. There's room for 10,000 runs and 10,000 models.
 
-On a million events, SHARES and SAVINGS take 40 to 180 MB and about a second, or up to 40 s if all
+On a million events, SHARES and SAVINGS take 40 to 200 MB and about a second, or up to 40 s if all
 1,000 apps overlap throughout. Other apps don't slow CAUSES in that way. It takes a tenth of a second
 for 100,000 outstanding requests, and up to 7 s and 350 MB for a million causes. But if a million
 requests with the longest names are outstanding, the server needs about 1.3 GB for SHARES or SAVINGS,
-and 1.6 GB for CAUSES. If it hasn't the memory for a report, it drops the connection.
+and 1.6 GB for CAUSES. A request that timed out takes as much as an outstanding one. If the server
+hasn't the memory for a report, it drops the connection.
 
 ## What's proved, and what isn't
 A run's saved events are turned into *spans*, which say when each app used the phone or the radio,
@@ -157,9 +164,12 @@ and the model into *layers* of power. These are proved, for every call that retu
 - A report's spans are built from just the run's saved events, each once and in order.
 
 **Spans** (src/timeline.stet, against the definitions in src/history.stet)
-- A request becomes a span for each app that it was for, from its WAKE until it's released, replaced
-  or cut by a restart, or else to the last event. A transmission becomes one that ends at its SENT,
-  and reaches back by its length, but not past a restart or the run's start. There are no others.
+- A request becomes a span for each app that it was for, from its WAKE until it's released, replaced,
+  timed out or cut by a restart, or else to the last event. A transmission becomes one that ends at
+  its SENT, and reaches back by its length, but not past a restart or the run's start. There are no
+  others.
+- No span of a request goes on after its WAKE's time is up. Every report's energy comes from these
+  spans, but the lengths of the holds in CAUSES don't, and are only tested.
 - A restart leaves no request outstanding, and no span or tail is counted across it.
 
 **Energy** (src/model.stet, src/bill.stet)
@@ -201,6 +211,10 @@ it starts. None rules out a panic.
 - Finding an app's causes, numbering them in the order that they came, matching each span with its
   own cause, counting holds and SENTs, and the wording of a cause's row. These are compared with the
   same plain phone, which finds a cause's saving by running again without it.
+- That every report, with its holds and its `stray_releases`, is just as if each request that timed
+  out had been released then.
+- That a run that was saved before there were timeouts reads as it did, and can be resent and
+  continued.
 - That a command reaches the run, the model and the app that it names, that a report shows one
   moment of its run, and that confirmed events survive crashes, power failures and races.
 - That a phone's events are passed to the run that it opened, until that run is deleted or one of
