@@ -205,6 +205,8 @@ proof fn owes_at_most_the_layer(
   if from < to {
     spec last = to - 1
     owes_at_most_the_layer(spans, layer, apps, app, from, last)
+
+    // In the last millisecond too, its portion is no more than the whole layer.
     prove portion(
       layer.power,
       sharers(spans, layer.linger, apps, last),
