@@ -151,23 +151,25 @@ and 1.6 GB for CAUSES. A request that timed out takes as much as an outstanding 
 hasn't the memory for a report, it drops the connection.
 
 ## What's proved, and what isn't
-A run's saved events are turned into *spans*, which say when each app used the phone or the radio,
-and the model into *layers* of power. These are proved, for every call that returns.
+A report turns a run's saved events into *spans*, each a stretch of time in which one app kept the
+phone awake or was sending. It turns the model into *layers*, which are the costs that apps split:
+staying awake, and each drop in the radio's power. The rules below are proved.
 
 **Saving events** (src/state.stet, src/talk.stet)
 - A run accepts its next event just when the time doesn't go back and it has room. It accepts the
   same event again, and that changes nothing. It refuses another with that number, and a refused
   event changes nothing.
-- An event gets `OK number` only if the run then has it under that number.
+- An event gets `OK number` only if the run then has it under that number. That every accepted event
+  gets its `OK`, and not an `ERR`, is only tested.
 - No change that the server can make alters or drops an event of a run that still exists. Deleting a
   run leaves the others, and saving a model, opening a run or adding an event deletes none.
 - A report's spans are built from just the run's saved events, each once and in order.
 
 **Spans** (src/timeline.stet, against the definitions in src/history.stet)
-- A request becomes a span for each app that it was for, from its WAKE until it's released, replaced,
-  timed out or cut by a restart, or else to the last event. A transmission becomes one that ends at
-  its SENT, and reaches back by its length, but not past a restart or the run's start. There are no
-  others.
+- Work has a span for each app after its FOR, or else for whoever did it. There are no other spans.
+- A request's span lasts from its WAKE until it's released, replaced, timed out or cut by a restart,
+  or else to the last event. A transmission's ends at its SENT, and reaches back by its length, but
+  not past a restart or the run's start.
 - No span of a request goes on after its WAKE's time is up. Every report's energy comes from these
   spans, but the lengths of the holds in CAUSES don't, and are only tested.
 - A restart leaves no request outstanding, and no span or tail is counted across it.
@@ -177,16 +179,18 @@ and the model into *layers* of power. These are proved, for every call that retu
 - The total is the baseline plus what the layers draw, counted a millisecond at a time over the
   spans. While the phone or the radio is in use, and at any time after, the layers draw what the
   model says.
-- An app's saving is exactly how much lower that count is without its spans. It's never negative,
-  and never more than the app's share.
+- An app's saving is exactly how much lower the total is without its spans. It's never negative,
+  and never more than the app's share. Other apps' spans stay as they are, even one that ended
+  because a WAKE for this app replaced it. The same goes for a cause's saving.
 - An app's `awake`, `sending` and `tail` are exactly its portions of the layers that its own spans
   need in each millisecond. There are at most six layers, and a portion is less than 1 nJ from an
   even split. No app pays more than it would have cost by itself.
 
-**Causes** (src/breakdown.stet, src/pool.stet). These take as given which cause each span is from.
+**Causes** (src/breakdown.stet, src/pool.stet). These suppose that each span was matched with the
+right cause, and that the causes were listed in the order that they came. Both are only tested.
 - The app's `awake`, `sending` and `tail` are the same as in SHARES.
 - A cause's energy is exactly its part of the app's portion, in each millisecond that its own spans
-  need a layer. The odd nanojoules go to the causes that are numbered first.
+  need a layer. The odd nanojoules go to the causes that came first.
 - The causes add up exactly to the share: the requests to `awake`, and the senders to `sending` and
   `tail` together.
 - A cause's saving is exactly how much lower the total is without its spans. It's never negative,
@@ -195,22 +199,21 @@ and the model into *layers* of power. These are proved, for every call that retu
 **Reports** (src/report.stet)
 - SHARES and SAVINGS have the total, and one row for each app that some work was for, with that
   app's own figures, largest first. SHARES has the baseline too.
-- CAUSES has one row for each of the 1,000 costliest causes, in order, with ties to the one that's
-  numbered first. There's a REST row just when there are more, and it has their number and all the
-  rest of the energy.
+- CAUSES has one row for each of the 1,000 costliest causes, in order, with ties to the one that came
+  first. There's a REST row just when there are more, and it has their number and all the rest of
+  the energy. That a WAKE or SENT row prints its cause's name, energy and saving is only tested.
 
 **Where the proofs stop.** They begin after a line is parsed, and end before an energy is written in
-joules or a reply is sent. They take the store's word for its tables, and for what's on disk. Those
-about saved events suppose that only this server has written its data, and nothing checks that as
-it starts. None rules out a panic.
+joules or a reply is sent. They trust Stet's store to give back what was saved. Those about saved
+events suppose that only this server has written to the data folder, and nothing checks that as it
+starts. None rules out that a command panics, or never finishes.
 
 **Only tested:**
 - That the portions come to the Shapley value, and that the odd nanojoules go to the apps that were
-  charged first. Both are compared with a plain phone of five apps that's stepped by the
-  millisecond, as are the printed reports.
-- Finding an app's causes, numbering them in the order that they came, matching each span with its
-  own cause, counting holds and SENTs, and the wording of a cause's row. These are compared with the
-  same plain phone, which finds a cause's saving by running again without it.
+  charged first. Both are compared with a *plain phone*, a slow simulation of five apps that goes a
+  millisecond at a time. So are the printed reports.
+- Finding an app's causes, counting their holds and SENTs, and printing their rows. These are
+  compared with the same plain phone, which finds a cause's saving by running again without it.
 - That every report, with its holds and its `stray_releases`, is just as if each request that timed
   out had been released then.
 - That a run that was saved before there were timeouts reads as it did, and can be resent and
