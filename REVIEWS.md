@@ -41,3 +41,49 @@ Each of these could hurt a user, though it follows the ticket or the notes, or c
 6. **A report doesn't say that it cut a tail short.** A run of just `1000 SENT mail 1000` charges mail
    1 J, where its whole tail would make that 6 J. README.md says to finish with a TICK, but a phone
    that dies can't.
+
+## 2027-01-09, a second review, at 9a799ea
+**No bug found.** I looked where the review above didn't. Its six points are still open.
+
+### What I tried, on the built server
+- Disk writes that began to fail in the middle of a stream, and then worked again. The phone got
+  `ERR down`, reports went on, and it resumed with no restart. All 600,000 events outlasted a kill.
+- Four different recordings, two deleters and two readers, all on one run's name for 90 s. None of
+  the 40,711 reports mixed two recordings, or had a wrong share.
+- 10,000 runs with the longest names, killed, read and deleted. Then 40 rounds of recording, reporting
+  and deleting 200,000 events, in which neither the time, the memory nor the folder kept growing.
+- Eight phones writing beside large reports, under eight memory limits from 64 to 768 MB. Only
+  reports were dropped. Also 96 phones that filled the listener, and wrote 40,000 events each.
+- The widest events, sent one at a time and then resent, a million restarts, and tails of 1 ms that
+  make 1,000 apps keep leaving and joining. The slowest SHARES took 28 s.
+- Data from the build at 210b12c, two changes of format ago: the same reports, resent, continued and
+  deleted. That build then refused the newer data, and left it whole.
+- The time limits by the real clock, except the hour's silence. Half-closed connections, a blank or
+  long line in a burst, a browser's requests, runs named like URLs, odd spellings of a power, and a
+  shutdown during a slow report and a delete.
+
+### For the owner to decide
+None of these lost a confirmed event, and each follows README.md or could fairly be wanted.
+
+7. **One wrong time spoils a run for good.** After `0 WAKE mail sync`, `1000 TICK` and
+   `20000000000 TICK`, the true `3000 RELEASE mail sync` gets `ERR past`, and mail is charged
+   2,000,000 J where it used 0.3 J. Correcting the third event gets `ERR conflict`, so the only way
+   back is to send the whole log again as a new run. Should a report be able to stop at a given event?
+8. **Work isn't passed along a chain of services.** `0 WAKE gps fix FOR location`,
+   `0 WAKE location fix FOR maps` and `10000 TICK` charge location and maps 0.5 J each, and give each
+   a saving of 0. If location asked gps only for maps' sake, maps cost and would save the whole 1 J.
+   Should README.md say that FOR has to name the app at the end of the chain?
+9. **A server can record a run that it can't report, even if no request leaked.** I sent a million of
+   `WAKE com.example.mail *job*/com.example.mail/sync-N TIMEOUT 10`, a millisecond apart and each with
+   its own N. With `STET_MEMORY=320M`, SHARES reset the connection with no `ERR`, and with 384M CAUSES
+   still did. Both worked with 512M. README.md warns of this, but its usual 200 MB is too little for
+   tags that are ordinary and never repeat.
+10. **Phones are dropped for lack of memory too, which README.md says only of reports.** With 64 MB,
+    400 phones each sent 139 WAKEs for 30 apps, and 2,567 of those ended in a dropped connection with
+    no `ERR`. With 256 MB, 900 such phones had none. Should README.md give a least size?
+11. **Two simple ways to send a log get cut off, with no `ERR`.** A phone whose output is buffered in
+    blocks stops partway through a line, and is dropped if it then sleeps for 30 s. A script that
+    writes a million events before it reads any reply was reset after a minute, with 42,383 saved.
+    README.md gives both limits, but also says that you needn't wait for replies.
+12. **A model can't be listed, read back or deleted.** So nobody can check which powers a report used,
+    and once 10,000 names are taken, every new one gets `ERR full` for good. Old ones can be replaced.
