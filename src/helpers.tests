@@ -5,7 +5,7 @@ import ./protocol
 import ./timeline { Builder, Timeline }
 
 // The line is an event without its number.
-fn event_of(line: Str) -> Event {
+pub fn event_of(line: Str) -> Event {
   request = protocol.parse("1 {line}") catch _ { panic("that's an event") }
   :event(numbered) = request else panic("that's an event")
   numbered.event

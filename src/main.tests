@@ -395,6 +395,50 @@ test "a timeout that's missing, malformed, out of range or out of place is refus
   })
 }
 
+test "a new event with TIMEOUT or FOR among its apps is refused, and can be corrected" {
+  with_server(() => {
+    expect send("phone", "{pixel}\nOPEN r") == "OK\nOK 0 0"
+    for line in [
+      "1 0 WAKE gps fix FOR maps TIMEOUT 10000",
+      "1 0 WAKE gps fix FOR TIMEOUT",
+      "1 0 WAKE gps fix TIMEOUT 5 FOR maps TIMEOUT 5",
+      "1 0 WAKE gps fix FOR maps FOR taxi",
+      "1 0 SENT gps 5 FOR maps TIMEOUT 10",
+      "5 0 SENT gps 5 FOR FOR",
+    ] {
+      expect send("phone", line) == "ERR bad"
+    }
+
+    expect send("phone", "1 0 WAKE gps fix TIMEOUT 10000 FOR maps\n2 28800000 TICK") == "OK 1\nOK 2"
+    expect send("phone", "SHARES r pixel") == """
+      OK 4
+      RUN ms=28800000 restarts=0 stray_releases=0
+      TOTAL 145
+      IDLE 144
+      SHARE maps 1 awake=1 sending=0 tail=0
+      """
+  })
+}
+
+test "a misplaced timeout conflicts under a used number, and needs an open run like any event" {
+  with_server(() => {
+    misplaced = "0 WAKE gps fix FOR maps TIMEOUT 5"
+    expect send("phone", "1 {misplaced}\nOPEN r\n1 0 TICK\n1 {misplaced}\n2 {misplaced}").lines()
+      == ["ERR missing", "OK 0 0", "OK 1", "ERR conflict", "ERR missing"]
+  })
+}
+
+test "a who or a tag may be TIMEOUT or FOR" {
+  with_server(() => {
+    expect send("phone", "{pixel}\nOPEN r") == "OK\nOK 0 0"
+    confirm("phone", ["0 WAKE TIMEOUT FOR", "0 WAKE gps TIMEOUT FOR timeout", "1000 TICK"], 0)
+    expect send("team", "SHARES r pixel").lines()[4..] == [
+      "SHARE TIMEOUT 0.05 awake=0.05 sending=0 tail=0",
+      "SHARE timeout 0.05 awake=0.05 sending=0 tail=0",
+    ]
+  })
+}
+
 test "a resend with a different timeout, or with none, conflicts" {
   with_server(() => {
     expect send("phone", "OPEN r\n1 0 WAKE a x TIMEOUT 500") == "OK 0 0\nOK 1"

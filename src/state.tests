@@ -1,7 +1,10 @@
 import bytes
 import codec
-import ./helpers { timeline_of }
+import ./bill
+import ./breakdown
+import ./helpers { event_of, model_of, timeline_of }
 import ./protocol
+import ./report
 
 fn with_run() -> State {
   var state = State {}
@@ -52,6 +55,36 @@ test "a run that was saved before timeouts reads as it did, and can be resent an
   expect state.record_line("1 0 WAKE mail sync TIMEOUT 0") fails :conflict
   state.record_line("8 60000 WAKE mail sync TIMEOUT 5")
   expect state.run("r").events == 8
+}
+
+test "a misplaced timeout that's already saved is reported and resent, but no new one is taken" {
+  misplaced = "WAKE gps fix FOR maps TIMEOUT 10000"
+  var state = with_run()
+  state.pages.put(("r", 0), Page { events: [event_of("0 {misplaced}"), event_of("3000 TICK")] })
+  state.runs.put("r", Run { serial: 1, events: 2, end: 3000, apps: 3, weight: 4 })
+  for app in ["maps", "TIMEOUT", "10000"] { state.apps.put(("r", app), ChargedApp {}) }
+
+  state.record_line("1 0 {misplaced}")
+  state.record_line("2 3000 TICK")
+  model = model_of("IDLE 5 AWAKE 100 SEND 1000 TAIL 600 5000 TAIL 200 10000")
+  timeline = state.timeline("r")
+  expect report.lines(:shares, timeline, bill.replay(timeline, model)).join("\n") == """
+    RUN ms=3000 restarts=0 stray_releases=0
+    TOTAL 0.315
+    IDLE 0.015
+    SHARE maps 0.100002 awake=0.100002 sending=0 tail=0
+    SHARE 10000 0.099999 awake=0.099999 sending=0 tail=0
+    SHARE TIMEOUT 0.099999 awake=0.099999 sending=0 tail=0
+    """
+
+  causes = state.causes("r", "TIMEOUT")
+  costs = breakdown.replay(timeline, model, 1, causes)
+  expect report.cause_lines(timeline, "TIMEOUT", causes, costs)[2..]
+    == ["WAKE gps fix 0.099999 saving=0 holds=1 unreleased=1 held=3000 longest=3000 from=0"]
+
+  expect state.record_line("3 3000 {misplaced}") fails :bad
+  state.record_line("3 3000 RELEASE gps fix")
+  expect state.record_line("1 0 WAKE gps fix FOR maps TIMEOUT 9000") fails :conflict
 }
 
 test "events come in the order of their numbers and their times" {
