@@ -61,10 +61,12 @@ pub State is saved_state.Stored {
 
     tx.guard_rule("a saved event stays as it is for as long as its run exists", only_grows)
 
-    // Every change that the server can make keeps the pages in order, and loses no event.
+    // Every change that the server can make keeps the pages in order, loses no event, and adds none
+    // that takes a keyword for an app.
     if not tx.skips_proof {
       proved require if before.is_valid() { after.is_valid() }
       proved require if before.is_valid() { after.keeps_events_of(before) }
+      proved require if before.is_valid() { after.adds_no_keyword_apps(before) }
     }
   }
 }
@@ -106,6 +108,26 @@ spec fn State.keeps_events_of(self, before: State) -> Bool {
         or @runs.row(name) is none
         or @event(name, number) == before.event(name, number)
     }
+  }
+}
+
+// **Harm.** No new event bills a word of the protocol that strayed into its list of apps.
+spec fn State.adds_no_keyword_apps(self, before: State) -> Bool {
+  every name: Name {
+    every number: EventNumber {
+      if before.event(name, number) is none and @event(name, number) is some(event) {
+        is_for_real_apps(event)
+      }
+    }
+  }
+}
+
+spec fn is_for_real_apps(event: Event) -> Bool {
+  match event.action {
+    :wake(work, _) | :sent(work, _) => every app in work.on_behalf_of {
+      app != "TIMEOUT" and app != "FOR"
+    }
+    :release(_, _) | :restart | :tick => true
   }
 }
 
