@@ -19,14 +19,16 @@ There are none.
 9. A request never keeps the phone awake after its time is up, in any report.
 10. Runs that are already saved give the same answers as before, and a phone can still resend their
     events and go on with them.
+11. No new event names TIMEOUT or FOR as an app after its FOR.
 
 ## Other rules
 - A request goes on if the server restarts, or a connection drops. Its timeout goes by the times of
   the run's events, and never by the server's clock.
 - A request whose time is up at the very time of a RESTART, or of the run's last event, has timed out
   first. So its hold doesn't count in `unreleased`.
-- TIMEOUT comes before FOR. `WAKE gps fix FOR maps TIMEOUT 5` has no timeout, and is for three apps:
-  maps, TIMEOUT and 5.
+- If a run already has `WAKE gps fix FOR maps TIMEOUT 5`, that has no timeout, and is for three apps:
+  maps, TIMEOUT and 5. A new one gets `ERR bad` even if it also leaves a gap or goes back in time,
+  but `ERR missing` if no run is open.
 - A timeout may reach past the 366 days that a run can last. `TIMEOUT 0` isn't the same as none.
 - A model that could make a saving negative is refused. So the radio's power never rises as it
   lingers, and there's no cost to start it up.

@@ -105,6 +105,10 @@ restart. `OK number` means that the event is on disk.
 | `n ms RESTART` | The phone restarted, which ends every request and the radio's tail |
 | `n ms TICK` | Time has passed |
 
+TIMEOUT comes before FOR. An event with the word TIMEOUT, or a second FOR, among its apps gets
+`ERR bad` if the run hasn't used its number. One that's already saved can be resent, and is reported
+as it always was. A who or a tag may be either word.
+
 When a request's time is up, it ends just as if it had been released then, before any later-numbered
 event with that time. So a RELEASE from then on is a stray one, and a WAKE begins a new hold. Timing
 out isn't an event: it has no number, and uses none of the run's quota.
@@ -156,9 +160,10 @@ phone awake or was sending. It turns the model into *layers*, which are the cost
 staying awake, and each drop in the radio's power. The rules below are proved.
 
 **Saving events** (src/state.stet, src/talk.stet)
-- A run accepts its next event just when the time doesn't go back and it has room. It accepts the
-  same event again, and that changes nothing. It refuses another with that number, and a refused
-  event changes nothing.
+- A run accepts its next event just when the time doesn't go back, it has room, and no app after the
+  event's FOR is named TIMEOUT or FOR. It accepts a saved event again, and that changes nothing. It
+  refuses another with that number, and a refused event changes nothing.
+- No change that the server can make adds an event with either of those words among its apps.
 - An event gets `OK number` only if the run then has it under that number. That every accepted event
   gets its `OK`, and not an `ERR`, is only tested.
 - No change that the server can make alters or drops an event of a run that still exists. Deleting a
@@ -216,8 +221,8 @@ starts. None rules out that a command panics, or never finishes.
   compared with the same plain phone, which finds a cause's saving by running again without it.
 - That every report, with its holds and its `stray_releases`, is just as if each request that timed
   out had been released then.
-- That a run that was saved before there were timeouts reads as it did, and can be resent and
-  continued.
+- That a run that was saved before there were timeouts, or with a TIMEOUT among an event's apps,
+  reads as it did, and can be resent and continued.
 - That a command reaches the run, the model and the app that it names, that a report shows one
   moment of its run, and that confirmed events survive crashes, power failures and races.
 - That a phone's events are passed to the run that it opened, until that run is deleted or one of

@@ -44,6 +44,15 @@ pub fn Event.payers(self) -> List<Name> {
   }
 }
 
+// Whether TIMEOUT or a second FOR comes after its FOR, where it would be billed as an app.
+pub fn Event.has_misplaced_keyword(self) -> Bool {
+  match @action {
+    :wake(work, _) | :sent(work, _) =>
+      work.on_behalf_of.has("TIMEOUT") or work.on_behalf_of.has("FOR")
+    :release(_, _) | :restart | :tick => false
+  }
+}
+
 // When a request's time is up, if it has a timeout. That may be later than a run can last.
 pub data Deadline { at: Size? }
 

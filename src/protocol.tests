@@ -45,7 +45,7 @@ test "a WAKE may have a timeout, of up to 366 days" {
     == :event(Numbered { number: 7, event })
 }
 
-test "TIMEOUT is only a name as a who, as a tag and after FOR" {
+test "TIMEOUT is read as a name as a who, as a tag and, for a resend, after FOR" {
   work = Work { by: "TIMEOUT", on_behalf_of: ["maps", "TIMEOUT", "5"] }
   event = Event { at: 0, action: :wake(work, "TIMEOUT"), timeout: none }
   expect parse("1 0 WAKE TIMEOUT TIMEOUT FOR maps TIMEOUT 5")

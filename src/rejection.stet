@@ -1,7 +1,7 @@
 // Why a line was rejected. The client gets "ERR" and the case's name.
 pub type Rejection =
   | unknown   // There's no such command.
-  | bad       // An argument is missing, extra, malformed or out of range.
+  | bad       // An argument is missing, extra, misplaced, malformed or out of range.
   | rising    // The model's radio draws more in a stage of its tail than it did before.
   | missing   // There's no such run, model or charged app, or the connection has no run open.
   | gap       // An earlier event of the run hasn't been saved.

@@ -233,12 +233,19 @@ pub fn State.record(edit self, id: RunId, numbered: Numbered) {
       and if saved == numbered.event { succeeds } else { fails Rejection.conflict }
   }
 
-  // **The next event** is accepted just when its time doesn't go back, and the run has room for it.
+  // **Keywords.** One among the apps makes an event bad under any number that isn't used yet.
+  claim if (old self).has_run(id) and numbered.number > (old self).event_count(id.name) {
+    is_for_real_apps(numbered.event) or fails Rejection.bad
+  }
+
+  // **The next event** is accepted just when it has no such keyword, its time doesn't go back, and
+  // the run has room for it.
   claim if (old @runs).row(id.name) is some(run)
       and run.serial == id.serial
       and numbered.number > run.events {
     succeeds
         == (numbered.number == run.events + 1
+          and is_for_real_apps(numbered.event)
           and numbered.event.at >= run.end
           and (old self).has_room(id.name, run, numbered.event))
       and if succeeds {
@@ -271,6 +278,8 @@ pub fn State.record(edit self, id: RunId, numbered: Numbered) {
     return
   }
 
+  // The parser can't refuse this, since old runs have such events, and they may be resent.
+  if event.has_misplaced_keyword() { fail Rejection.bad }
   if number > run.events + 1 { fail Rejection.gap }
   if event.at < run.end { fail Rejection.past }
 
