@@ -160,6 +160,42 @@ test "whatever fails, a confirmed event is kept, and sending them all again comp
   })
 }
 
+// ## Pauses
+
+test "a phone may sleep for most of an hour partway through a line" {
+  with_server(() => {
+    expect send("phone", "{pixel}\nOPEN r") == "OK\nOK 0 0"
+    expect write_bytes("phone", "1 0 WAKE mail sync\n2 500 RELE", 1s).bytes() == "OK 1\n"
+    scenarios.wait(59m, jumps: 10)
+    expect send("phone", "ASE mail sync") == "OK 2"
+    expect send("team", "SHARES r pixel").ends_with("SHARE mail 0.05 awake=0.05 sending=0 tail=0")
+  })
+}
+
+test "an hour's silence closes the connection, and an unfinished line isn't acted on" {
+  with_server(() => {
+    expect write_bytes("phone", "OPEN r\n{each("", "1 0 SENT mail 10")}", 1s).bytes() == "OK 0 0\n"
+    scenarios.wait(59m, jumps: 10)
+    expect not write_bytes("phone", "", 1s).is_closed()
+    reply = write_bytes("phone", "", 70s)
+    expect reply.bytes() == "" and reply.is_closed()
+    expect send("team", "RUNS") == "OK 1\nr 0 0"
+  })
+}
+
+test "a shutdown neither waits out an unfinished line nor acts on it" {
+  with_server(() => {
+    expect write_bytes("phone", "OPEN r\n1 0 SENT mail 10", 1s).bytes() == "OK 0 0\n"
+    since = checkpoint()
+    send_sigterm()
+    expect since.exit_codes() == [0]
+    elapsed_ms = checkpoint().at - since.at
+    expect elapsed_ms < 4000
+    start([])
+    expect send("team", "RUNS") == "OK 1\nr 0 0"
+  })
+}
+
 // ## Reports
 
 const monday = """
