@@ -196,6 +196,68 @@ test "a shutdown neither waits out an unfinished line nor acts on it" {
   })
 }
 
+// What follows an event's number and time.
+table Entry    | text: Str {
+  wake         | "WAKE a x TIMEOUT 150 FOR b\n"
+  with_crlf    | "SENT a 50\r\n"
+  malformed    | "WAKE a\n"
+  misplaced    | "SENT a 50 FOR b TIMEOUT 5\n"
+  then_report  | "RELEASE a x\nSHARES r pixel\n"
+  then_altered | "TICK\n1 0 RESTART\n"
+}
+
+table Nap | length: Duration {
+  moment  | 1s
+  minutes | 2m
+  longest | 59m
+}
+
+type Lines = List<Entry> where it.size <= 5
+
+// The phone sends so many more bytes, and then takes a nap.
+type Naps = List<(u8, Nap)> where it.size <= 4
+
+test "wherever a log's bytes pause, the same is saved and the replies are the same" (
+  lines: Lines,
+  naps: Naps,
+) {
+  with_server(() => {
+    var log = "OPEN r\n", number = 1
+    for at, line in lines {
+      log.add("{number} {at * 100} {line.text}")
+      if line is not :malformed | :misplaced { number += 1 }
+    }
+
+    expect send("team", pixel) == "OK"
+    expected = write_bytes("steady", log, 1s).bytes()
+    read_back = "RUNS\nSHARES r pixel\nDELETE r"
+    saved = send("team", read_back)
+
+    var replies = List<u8>(), sent = 0
+    for (size, nap) in naps {
+      end = sent + 1 + size % 40
+      if end >= log.size { break }
+      replies.append(write_bytes("sleepy", log[sent..end], 1s).bytes())
+      scenarios.wait(nap.length, jumps: 2)
+      sent = end
+    }
+
+    replies.append(write_bytes("sleepy", log[sent..], 1s).bytes())
+    expect replies.utf8_lossy() == expected.utf8_lossy()
+    expect send("reader", read_back) == saved
+  })
+}
+
+test "the longest line may pause anywhere in its ending" {
+  with_server(() => {
+    log = "OPEN r\n{"1 0 TICK".pad_end(4096)}\r\n"
+    cut = log.size - each(1, 2, 3)
+    expect write_bytes("phone", log[..cut], 1s).bytes() == "OK 0 0\n"
+    scenarios.wait(59m, jumps: 2)
+    expect write_bytes("phone", log[cut..], 1s).bytes() == "OK 1\n"
+  })
+}
+
 // ## Reports
 
 const monday = """
