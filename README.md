@@ -138,9 +138,9 @@ first. A run that has its million events takes no more, not even a TICK.
 A rejected line changes no data, and gets `ERR` and a word that src/rejection.stet explains. The
 server closes the connection after `ERR unknown`, after `ERR long` (a line of over 4,096 bytes), after
 `ERR down` (the store failed, and a write may or may not have been saved), and after an hour's
-silence. It does so too if a line takes over 30 s to arrive, or if a client that keeps sending reads
-none of its replies for a minute. If it has no room for a connection, it sends `ERR busy` and closes
-it.
+silence, whether between lines or partway through one. A line that's never finished is never acted
+on. The server also closes the connection if a client that keeps sending reads none of its replies
+for a minute. If it has no room for a connection, it sends `ERR busy` and closes it.
 
 **Limits.** A name or a tag is up to 200 printable ASCII characters, with no spaces. A power is up to
 50,000 mW, with three decimal places, and a tail has up to four stages. A timeout is from 0 to 366

@@ -21,8 +21,7 @@ const max_batch_size = 1_000
 const max_reports_at_once = 2  // Each holds a whole run's timeline in memory.
 
 pub const options: listener.Options = listener.Options {
-  idle_timeout: 1h,  // A sleeping phone has nothing to say.
-  request_read_timeout: 30s,
+  idle_timeout: 1h,  // A sleeping phone has nothing to say, even partway through a line.
   shutdown_timeout: 4s,
 }
 
@@ -31,6 +30,9 @@ pub fn handle_connection(edit connection: listener.Connection) {
   loop {
     connection.mark_idle()  // A shutdown doesn't wait for a connection that is between requests.
     line = connection.read_line(max_line_size)
+
+    // Otherwise a full listener would drop a phone whose naps in one line add up to an hour.
+    connection.evict_when_full = :never
     reply = respond(line, edit connection, edit open_run) catch e {
       match e {
         // The client may be speaking another protocol, so its later lines mustn't run as commands.
