@@ -1,6 +1,8 @@
 // These tests run the real main on a simulated network, disk and clock.
 import tasks
-import server/scenarios { checkpoint, power_loss, send_sigterm, set_disk_fault, start, write_bytes }
+import server/scenarios {
+  checkpoint, power_loss, send_sigterm, set_disk_fault, start, write_bytes, write_bytes_until,
+}
 import server/slots
 import ./bill
 import ./breakdown
@@ -255,6 +257,56 @@ test "the longest line may pause anywhere in its ending" {
     expect write_bytes("phone", log[..cut], 1s).bytes() == "OK 0 0\n"
     scenarios.wait(59m, jumps: 2)
     expect write_bytes("phone", log[cut..], 1s).bytes() == "OK 1\n"
+  })
+}
+
+// ## Replies that aren't read yet
+
+// A stretch of a log. Each has more lines and more replies than a scene's connection can hold.
+type Stretch = events | refusals | listings | reports
+
+type Ending = stays_open | unknown_command | long_line
+
+// Each stretch has to be able to come after the server has begun to wait for the client.
+test "whatever a client writes before it reads, it gets every reply, in order" {
+  with_server(() => {
+    run = "r".repeat(200)
+    expect send("script", "{pixel}\nOPEN {run}") == "OK\nOK 0 0"
+    var log = "", expected = ""
+    match each(Stretch.all) {
+      :events => for number in 1..=20_000 {
+        log.add("{number} 0 TICK\n")
+        expected.add("OK {number}\n")
+      }
+      :refusals => {
+        log = "1 0 NAP\n".repeat(20_000)
+        expected = "ERR bad\n".repeat(20_000)
+      }
+      :listings => {
+        log = "{"RUNS".pad_end(300)}\n".repeat(700)
+        expected = "OK 1\n{run} 0 0\n".repeat(700)
+      }
+      :reports => {
+        log = "SHARES {run} pixel\n".repeat(2000)
+        expected = "OK 3\nRUN ms=0 restarts=0 stray_releases=0\nTOTAL 0\nIDLE 0\n".repeat(2000)
+      }
+    }
+
+    padding = "{"RUNS x".pad_end(4000)}\n".repeat(100)
+    ending = each(Ending.all)
+    (last_line, last_replies) = match ending {
+      :stays_open => ("", "ERR bad\n".repeat(100))
+      :unknown_command => ("HELLO\n", "ERR unknown\n")
+      :long_line => ("{"x".repeat(5000)}\n", "ERR long\n")
+    }
+
+    expected.add(last_replies)
+    reply = write_bytes_until("script", log + last_line + padding, 50s, so_far => {
+      so_far.bytes().size >= expected.size
+    })
+
+    expect reply.bytes().size == expected.size
+    expect reply.bytes() == expected
   })
 }
 

@@ -26,6 +26,9 @@ pub const options: listener.Options = listener.Options {
 }
 
 pub fn handle_connection(edit connection: listener.Connection) {
+  // A client may still be writing, so a reply never goes out by a call that waits without reading.
+  claim never uses listener.Connection.send
+
   var open_run: RunId? = none
   loop {
     connection.mark_idle()  // A shutdown doesn't wait for a connection that is between requests.
