@@ -89,8 +89,12 @@ the RUN line and the app's SHARE line, and then a row for each cause, even one t
   other causes make one REST row, with their energy and their number.
 
 ## The protocol
-A request is a line of words, and each gets a reply, in order. You needn't wait for one before you
-send the next. A listing is `OK n` and then n lines.
+A request is a line of words, and each gets a reply, in order. A listing is `OK n` and then n lines.
+
+You needn't wait for a reply before you send the next line. You can write up to 64 MB before you read
+any, so long as you begin to read within a minute. The server holds what you've written in memory,
+and saves the rest of it as you read, so read to the end before you hang up. A server that's limited
+to 128 MB has room for one such log. When it's short of memory it takes less, and your write waits.
 
 **A phone** opens a *run*, which is one recording, and sends its events. Each begins with its number,
 counting from 1, and its time in milliseconds since the run began. Time never goes back, even at a
@@ -227,6 +231,7 @@ starts. None rules out that a command panics, or never finishes.
   moment of its run, and that confirmed events survive crashes, power failures and races.
 - That a phone's events are passed to the run that it opened, until that run is deleted or one of
   them conflicts, and never to a later run with the same name.
+- That the replies and what's saved don't depend on where a log pauses, or on when it's read.
 - That a deleted run's events are all removed, in little memory.
 - Parsing, the printing of joules, a report's RUN line, the order of apps that tie, and which `ERR` a
   refusal gets, including both kinds of `ERR busy`.

@@ -10,6 +10,7 @@ import server/store
 import ./bill
 import ./breakdown
 import ./event { Numbered }
+import ./outbox { Outbox }
 import ./protocol
 import ./rejection { Rejection }
 import ./report
@@ -27,41 +28,61 @@ pub const options: listener.Options = listener.Options {
 
 pub fn handle_connection(edit connection: listener.Connection) {
   // A client may still be writing, so a reply never goes out by a call that waits without reading.
-  claim never uses listener.Connection.send
+  claim never uses listener.Connection.send except [listener.Connection.send_while_reading]
 
-  var open_run: RunId? = none
+  var open_run: RunId? = none, outbox = Outbox()
   loop {
+    if outbox.is_full() or next_line(connection) is none { outbox.flush(edit connection) }
     connection.mark_idle()  // A shutdown doesn't wait for a connection that is between requests.
-    line = connection.read_line(max_line_size)
+    line = connection.read_line(max_line_size) catch :too_long {
+      outbox.add("ERR long")
+      break
+    }
 
     // Otherwise a full listener would drop a phone whose naps in one line add up to an hour.
     connection.evict_when_full = :never
-    reply = respond(line, edit connection, edit open_run) catch e {
+    reply = respond(line, edit connection, edit outbox, edit open_run) catch e {
       match e {
         // The client may be speaking another protocol, so its later lines mustn't run as commands.
-        Rejection(:unknown) => return connection.send("ERR unknown\n")
+        Rejection(:unknown) => {
+          outbox.add("ERR unknown")
+          break
+        }
         Rejection(reason) => refusal(reason)
         listener.EndReason(reason) => fail reason
         error.Error(failure) => {
           Log.line("can't use the store: {failure}")
-          return connection.send("ERR down\n")
+          outbox.add("ERR down")
+          break
         }
       }
     }
 
-    connection.send("{reply}\n")
+    outbox.add(reply)
   }
+
+  outbox.flush(edit connection)
 }
 
 pub fn send_goodbye(socket: net.Conn, reason: listener.EndReason) {
   match reason {
     :full => _ = Net.write(socket, "ERR busy\n")
-    :too_long => _ = Net.write(socket, "ERR long\n")
-    :draining | :idle | :stopped(_) | :closed | :aborted => {}
+    :too_long | :draining | :idle | :stopped(_) | :closed | :aborted => {}
   }
 }
 
-fn respond(line: [u8], edit connection: listener.Connection, edit open_run: RunId?) -> Text {
+// The next line, if all of it has arrived.
+fn next_line(connection: listener.Connection) -> [u8]? {
+  size = try connection.buffered().first_items(max_line_size).find('\n')
+  connection.buffered()[..size]
+}
+
+fn respond(
+  line: [u8],
+  edit connection: listener.Connection,
+  edit outbox: Outbox,
+  edit open_run: RunId?,
+) -> Text {
   // If an OPEN is rejected, the events that follow it mustn't go into the run before.
   if protocol.is_open(line) { open_run = none }
 
@@ -83,9 +104,14 @@ fn respond(line: [u8], edit connection: listener.Connection, edit open_run: RunI
       if receipt.has_conflict { open_run = none }
       receipt.replies.join("\n")
     }
-    :report(kind, run, model) =>
-      in_report_slot(edit connection, () => make_report(kind, run, model))
-    :causes(run, model, app) => in_report_slot(edit connection, () => list_causes(run, model, app))
+    :report(kind, run, model) => {
+      outbox.flush(edit connection)  // Earlier replies needn't wait for the replay.
+      in_report_slot(() => make_report(kind, run, model))
+    }
+    :causes(run, model, app) => {
+      outbox.flush(edit connection)
+      in_report_slot(() => list_causes(run, model, app))
+    }
     :list_runs =>
       listing(database.state().all_runs().map(((name, run)) => "{name} {run.events} {run.end}"))
     :delete(run) => {
@@ -130,11 +156,11 @@ fn listing(lines: [Text]) -> Text {
 fn read_batch(edit connection: listener.Connection, take first: Numbered) -> List<Numbered> {
   var batch: List<Numbered> = [first]
   while batch.size < max_batch_size {
-    size = connection.buffered().first_items(max_line_size).find('\n') else break
-    request = protocol.parse(connection.buffered()[..size]) catch _ { break }
+    line = next_line(connection) else break
+    request = protocol.parse(line) catch _ { break }
     :event(next) = request else break
     batch.push(next)
-    connection.skip(size + 1)
+    connection.skip(line.size + 1)
   }
 
   batch
@@ -178,11 +204,7 @@ spec fn is_honest(reply: Str, state: State, run: Name, numbered: Numbered) -> Bo
     or (reply == "OK {numbered.number}" and state.event(run, numbered.number) == numbered.event)
 }
 
-fn in_report_slot<E>(
-  edit connection: listener.Connection,
-  make: fn() -> List<Text> fails E,
-) -> Text {
-  connection.flush()  // Earlier replies needn't wait for the replay.
+fn in_report_slot<E>(make: fn() -> List<Text> fails E) -> Text {
   lines =
     slots.run_when_free("reports", () => max_reports_at_once, 1m, make) else fail Rejection.busy
   listing(lines)

@@ -31,10 +31,20 @@ def write_and_then_read():
     assert total[1] == b"104.9999" and share[2] == b"99.9999", (total, share)
 
 
+def write_the_most_and_stop_sending():
+    log = log_of("t" * 30)
+    assert 64_000_000 < len(log) <= 64 << 20
+    connection, replies = open_run("widest")
+    connection.sendall(log)
+    connection.shutdown(socket.SHUT_WR)
+    assert replies.read() == CONFIRMED, "the events weren't confirmed in order"
+
+
 command = [os.environ["PROGRAM"], "--listen", f"127.0.0.1:{PORT}", "--data", "data"]
 server = subprocess.Popen(command, stdout=subprocess.PIPE, env={**os.environ, "STET_MEMORY": "256M"})
 try:
     assert server.stdout.readline().startswith(b"listening"), "the server didn't start"
     write_and_then_read()
+    write_the_most_and_stop_sending()
 finally:
     server.kill()
