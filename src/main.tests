@@ -3,11 +3,11 @@ import tasks
 import server/scenarios {
   checkpoint, power_loss, send_sigterm, set_disk_fault, start, write_bytes, write_bytes_until,
 }
-import server/slots
 import ./bill
 import ./breakdown
 import ./helpers { causes_of, model_of, timeline_of }
 import ./report
+import ./turns
 
 with scenarios
 
@@ -890,19 +890,35 @@ test "one long report doesn't hold up another" {
   })
 }
 
-// Work takes no time in a scene, so this holds the slots that `count` long reports would. It can't
-// call main, which would get slots of its own.
+test "every kind of report lets other runs' go first while its own run has one under way" {
+  scenarios.run(() => serve_beside(() => hold_turn("slow", 30s)), settings: listen, () => {
+    _ = send("team", "{pixel}\nOPEN slow\n1 0 SENT a 0\nOPEN small\n1 0 SENT a 0")
+    for kind in ["SHARES", "SAVINGS", "CAUSES"] {
+      words = if kind == "CAUSES" { "pixel a" } else { "pixel" }
+      expect write_bytes(kind, "{kind} slow {words}\n", 1s).bytes() == ""
+      expect write_bytes("team", "{kind} small {words}\n", 1s).bytes().starts_with("OK")
+    }
+
+    for kind in ["SHARES", "SAVINGS", "CAUSES"] {
+      expect write_bytes(kind, "", 30s).bytes().starts_with("OK")
+    }
+  })
+}
+
+// Work takes no time in a scene, so this holds the slots that `count` long reports would.
 fn serve_beside_slow_reports(count: Size, time: Duration) -> u8 {
-  _ = tasks.all(
-    () => tasks.map_index(count, _ => hold_slot(time)),
-    () => serve(cli.read<Options>("awake")),
-  ) catch e {
+  serve_beside(() => tasks.each_index(count, at => hold_turn("slow-{at}", time)))
+}
+
+// This can't call main, which would get slots of its own.
+fn serve_beside(work: fn()) -> u8 {
+  _ = tasks.all(work, () => serve(cli.read<Options>("awake"))) catch e {
     panic("the server didn't start: {e}")
   }
 
   0
 }
 
-fn hold_slot(time: Duration) {
-  _ = slots.run_when_free("reports", () => 2, 1s, () => tasks.sleep(time))
+fn hold_turn(run: Str, time: Duration) {
+  _ = turns.run_report(run, () => tasks.sleep(time)) catch _ { panic("a slot is free") }
 }

@@ -5,7 +5,6 @@ import net
 import tasks
 import server/listener
 import server/rules
-import server/slots
 import server/store
 import ./bill
 import ./breakdown
@@ -15,11 +14,11 @@ import ./protocol
 import ./rejection { Rejection }
 import ./report
 import ./state { Run, RunId, State, database }
+import ./turns
 import ./units { Name }
 
 const max_line_size = 4_096
 const max_batch_size = 1_000
-const max_reports_at_once = 2  // Each holds a whole run's timeline in memory.
 
 pub const options: listener.Options = listener.Options {
   idle_timeout: 1h,  // A sleeping phone has nothing to say, even partway through a line.
@@ -106,11 +105,11 @@ fn respond(
     }
     :report(kind, run, model) => {
       outbox.flush(edit connection)  // Earlier replies needn't wait for the replay.
-      in_report_slot(() => make_report(kind, run, model))
+      listing(turns.run_report(run, () => make_report(kind, run, model)))
     }
     :causes(run, model, app) => {
       outbox.flush(edit connection)
-      in_report_slot(() => list_causes(run, model, app))
+      listing(turns.run_report(run, () => list_causes(run, model, app)))
     }
     :list_runs =>
       listing(database.state().all_runs().map(((name, run)) => "{name} {run.events} {run.end}"))
@@ -202,12 +201,6 @@ fn record_each(edit state: State, run: RunId, batch: [Numbered]) -> Receipt {
 spec fn is_honest(reply: Str, state: State, run: Name, numbered: Numbered) -> Bool {
   reply.starts_with("ERR ")
     or (reply == "OK {numbered.number}" and state.event(run, numbered.number) == numbered.event)
-}
-
-fn in_report_slot<E>(make: fn() -> List<Text> fails E) -> Text {
-  lines =
-    slots.run_when_free("reports", () => max_reports_at_once, 1m, make) else fail Rejection.busy
-  listing(lines)
 }
 
 // Reads one snapshot, so the run may go on growing meanwhile.
