@@ -20,6 +20,9 @@ There are none.
 10. Runs that are already saved give the same answers as before, and a phone can still resend their
     events and go on with them.
 11. No new event names TIMEOUT or FOR as an app after its FOR.
+12. Where a log's bytes pause, and when its replies are read, change neither what's saved nor the
+    replies, within README.md's limits.
+13. One run's reports never keep another run's from being answered.
 
 ## Other rules
 - A request goes on if the server restarts, or a connection drops. Its timeout goes by the times of
@@ -54,6 +57,10 @@ There are none.
   less than 1 nJ for each cost that the app needs in each millisecond, so by less than 6 µW.
 - A deleted run is gone at once, and its events are then removed a few at a time, before DELETE
   replies. If that's cut short, the next start finishes it, as does an OPEN of the same name.
+- A report is made even if its caller has hung up, since the server can't tell that from a caller
+  that has only stopped sending. Until then, it counts as one of the server's connections.
+- Reports take turns by their run's name, so a new run's may wait for one of a deleted run that had
+  the name.
 - Events with the same time take effect in the order of their numbers.
 - Sending doesn't keep the phone awake. Only a request does.
 - Names are case-sensitive, and the server doesn't know which of them are services.

@@ -139,6 +139,10 @@ first. A run that has its million events takes no more, not even a TICK.
 | `RUNS` | Lists each run's name, and the number and time of its last event |
 | `DELETE run` | Deletes a run. A phone that has it open gets `ERR missing` until it opens a run again |
 
+At most two reports run at once, and no more than one of them for each run. So one run's reports
+wait for each other, and don't hold up another run's. One that has waited a minute in all gets
+`ERR busy`. A caller that has closed only its sending side still gets its reply.
+
 A rejected line changes no data, and gets `ERR` and a word that src/rejection.stet explains. The
 server closes the connection after `ERR unknown`, after `ERR long` (a line of over 4,096 bytes), after
 `ERR down` (the store failed, and a write may or may not have been saved), and after an hour's
@@ -232,6 +236,7 @@ starts. None rules out that a command panics, or never finishes.
 - That a phone's events are passed to the run that it opened, until that run is deleted or one of
   them conflicts, and never to a later run with the same name.
 - That the replies and what's saved don't depend on where a log pauses, or on when it's read.
+- That a report waits only for its own run's, or for those of two other runs.
 - That a deleted run's events are all removed, in little memory.
 - Parsing, the printing of joules, a report's RUN line, the order of apps that tie, and which `ERR` a
   refusal gets, including both kinds of `ERR busy`.
