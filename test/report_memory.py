@@ -1,0 +1,77 @@
+#!/usr/bin/env python3
+# A report that doesn't fit in memory gets ERR memory, and its connection goes on. The test runner
+# sets PROGRAM and PORT.
+import contextlib
+import os
+import socket
+import subprocess
+import threading
+
+PORT = int(os.environ["PORT"])
+APP = "com.example.mail"
+
+
+@contextlib.contextmanager
+def server_with(memory):
+    command = [os.environ["PROGRAM"], "--listen", f"127.0.0.1:{PORT}", "--data", "data"]
+    environment = {**os.environ, "STET_MEMORY": memory}
+    server = subprocess.Popen(command, stdout=subprocess.PIPE, env=environment)
+    try:
+        assert server.stdout.readline().startswith(b"listening"), "the server didn't start"
+        yield
+    finally:
+        server.kill()
+        server.wait()
+
+
+class Client:
+    def __init__(self):
+        self.socket = socket.create_connection(("127.0.0.1", PORT), timeout=120)
+        self.replies = self.socket.makefile()
+
+    def send(self, line):
+        self.socket.sendall(f"{line}\n".encode())
+
+    def read(self):
+        return self.replies.readline().rstrip("\n")
+
+    def expect(self, line, expected):
+        self.send(line)
+        reply = self.read()
+        assert reply == expected, f"{line} gave {reply!r}"
+
+    def report(self, line):
+        self.send(line)
+        reply = self.read()
+        return [self.read() for _ in range(int(reply[3:]))] if reply.startswith("OK ") else reply
+
+    def record(self, run, events):
+        self.expect(f"OPEN {run}", "OK 0 0")
+        lines = [f"{number} {event}" for number, event in enumerate(events, 1)]
+        threading.Thread(target=self.send, args=["\n".join(lines)], daemon=True).start()
+        for number in range(1, len(lines) + 1):
+            assert self.read() == f"OK {number}", f"{run}: {number} wasn't confirmed"
+
+
+def jobs(count):
+    return (f"{n} WAKE {APP} *job*/{APP}/sync-{n} TIMEOUT 10" for n in range(1, count + 1))
+
+
+def reports_of(run):
+    return [f"SHARES {run} pixel", f"SAVINGS {run} pixel", f"CAUSES {run} pixel {APP}"]
+
+
+with server_with("1G"):
+    team = Client()
+    team.expect("MODEL pixel IDLE 5 AWAKE 100 SEND 1000 TAIL 600 5000 TAIL 200 10000", "OK")
+    team.record("large", jobs(1_000_000))
+    assert team.report("SHARES large pixel")[1] == "TOTAL 104.9999"
+
+with server_with("64M"):
+    team = Client()
+    team.expect("OPEN new", "OK 0 0")
+    for line in reports_of("large"):
+        team.expect(line, "ERR memory")
+    team.expect("1 0 WAKE mail sync", "OK 1")
+    team.expect("2 1000 TICK", "OK 2")
+    assert team.report("SHARES new pixel")[3] == "SHARE mail 0.1 awake=0.1 sending=0 tail=0"
