@@ -1,6 +1,7 @@
 #!/usr/bin/env python3
 # A report that doesn't fit in memory gets ERR memory, and its connection goes on. The test runner
 # sets PROGRAM and PORT.
+import concurrent.futures
 import contextlib
 import os
 import socket
@@ -65,7 +66,12 @@ with server_with("1G"):
     team = Client()
     team.expect("MODEL pixel IDLE 5 AWAKE 100 SEND 1000 TAIL 600 5000 TAIL 200 10000", "OK")
     team.record("large", jobs(1_000_000))
-    assert team.report("SHARES large pixel")[1] == "TOTAL 104.9999"
+    team.record("medium", jobs(150_000))
+    team.record("sends", (f"{n} SENT radio 1 FOR {APP} maps" for n in range(500_000)))
+    lines = [line for run in ["large", "medium", "sends"] for line in reports_of(run)]
+    answers = {line: team.report(line) for line in lines}
+    assert all(isinstance(answer, list) for answer in answers.values()), "1 GB wasn't enough"
+    assert answers["SHARES large pixel"][1] == "TOTAL 104.9999"
 
 with server_with("64M"):
     team = Client()
@@ -75,3 +81,23 @@ with server_with("64M"):
     team.expect("1 0 WAKE mail sync", "OK 1")
     team.expect("2 1000 TICK", "OK 2")
     assert team.report("SHARES new pixel")[3] == "SHARE mail 0.1 awake=0.1 sending=0 tail=0"
+
+# Memory runs out at a different stage under each limit. The answer is whole, or else ERR memory.
+for megabytes in [48, 96, 256, 384]:
+    with server_with(f"{megabytes}M"):
+        team = Client()
+        team.expect(f"OPEN beside-{megabytes}", "OK 0 0")
+        for number, (line, answer) in enumerate(answers.items(), 1):
+            assert team.report(line) in [answer, "ERR memory"], f"{line}, with {megabytes} MB"
+            team.expect(f"{number} 0 TICK", f"OK {number}")
+
+# A report that fits by itself is answered, even while another run's keep using up the memory.
+with server_with("128M"):
+    team, greedy = Client(), Client()
+    greedy.send("\n".join(reports_of("large") * 4))
+    with concurrent.futures.ThreadPoolExecutor() as pool:
+        refusals = pool.submit(lambda: [greedy.read() for _ in range(12)])
+        while not refusals.done():
+            for line in reports_of("medium")[:2]:
+                assert team.report(line) == answers[line], f"{line} was crowded out"
+    assert refusals.result() == ["ERR memory"] * 12, refusals.result()
