@@ -1,7 +1,10 @@
 # Notes
 
 ## Open questions about the spec
-There are none.
+1. Should two runs' reports wait for each other when they don't fit in memory together? One run's
+   reports shouldn't hold up another's, but nor may they keep it from being answered. So for now, a
+   report that runs out of memory is tried once more, beside no run of over a tenth of its size, and
+   only then gets `ERR memory`. A small run's report doesn't wait for that.
 
 ## Rules that must always hold
 1. The apps' shares and the idle baseline add up exactly to the modeled energy.
@@ -59,6 +62,8 @@ There are none.
   replies. If that's cut short, the next start finishes it, as does an OPEN of the same name.
 - A report is made even if its caller has hung up, since the server can't tell that from a caller
   that has only stopped sending. Until then, it counts as one of the server's connections.
+- A report's first try counts toward the minute in which its second has to begin. After that it gets
+  `ERR busy`, and not `ERR memory`.
 - Reports take turns by their run's name, so a new run's may wait for one of a deleted run that had
   the name.
 - Events with the same time take effect in the order of their numbers.

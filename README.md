@@ -155,12 +155,17 @@ for a minute. If it has no room for a connection, it sends `ERR busy` and closes
 days. A run has up to 366 days, 1,000 apps and a million events, where one for several apps counts
 once for each. There's room for 10,000 runs and 10,000 models.
 
-On a million events, SHARES and SAVINGS take 40 to 200 MB and about a second, or up to 40 s if all
+On a million events, SHARES and SAVINGS take 40 to 250 MB and about a second, or up to 40 s if all
 1,000 apps overlap throughout. Other apps don't slow CAUSES in that way. It takes a tenth of a second
-for 100,000 outstanding requests, and up to 7 s and 350 MB for a million causes. But if a million
-requests with the longest names are outstanding, the server needs about 1.3 GB for SHARES or SAVINGS,
-and 1.6 GB for CAUSES. A request that timed out takes as much as an outstanding one. If the server
-hasn't the memory for a report, it drops the connection.
+for 100,000 outstanding requests, and up to 7 s and 400 MB for a million causes. The upper sizes are
+for a million requests whose tags never repeat, such as `*job*/com.example.mail/sync-N`. A request
+that timed out takes as much as an outstanding one. But if a million of them have the longest names,
+the server needs about 1.3 GB for SHARES or SAVINGS, and 1.6 GB for CAUSES.
+
+The server keeps a quarter of its memory limit (`STET_MEMORY`) spare, so give it 512 MB for any one
+report of the usual sizes. A report that doesn't fit gets `ERR memory`, and the connection goes on,
+with its run still open. Before that, it gets a second try, in case another report had the memory.
+That try takes turns with the reports of other runs, except those with a tenth of its events or less.
 
 ## What's proved, and what isn't
 A report turns a run's saved events into *spans*, each a stretch of time in which one app kept the
@@ -236,7 +241,8 @@ starts. None rules out that a command panics, or never finishes.
 - That a phone's events are passed to the run that it opened, until that run is deleted or one of
   them conflicts, and never to a later run with the same name.
 - That the replies and what's saved don't depend on where a log pauses, or on when it's read.
-- That a report waits only for its own run's, or for those of two other runs.
+- That while there's memory, a report waits only for its own run's, or for those of two other runs.
+- That a report that doesn't fit in memory gets `ERR memory`, and one that fits by itself doesn't.
 - That a deleted run's events are all removed, in little memory.
 - Parsing, the printing of joules, a report's RUN line, the order of apps that tie, and which `ERR` a
   refusal gets, including both kinds of `ERR busy`.

@@ -920,5 +920,5 @@ fn serve_beside(work: fn()) -> u8 {
 }
 
 fn hold_turn(run: Str, time: Duration) {
-  _ = turns.run_report(run, () => tasks.sleep(time)) catch _ { panic("a slot is free") }
+  _ = turns.run_report(run, 1, () => tasks.sleep(time)) catch _ { panic("a slot is free") }
 }

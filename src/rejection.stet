@@ -8,4 +8,5 @@ pub type Rejection =
   | conflict  // The run has a different event with that number. The connection's run is closed.
   | past      // The event's time is before that of the one before it.
   | busy      // Other reports have kept the server busy for too long. Try again.
+  | memory    // The server hasn't the memory for this report.
   | full      // A quota has been reached.

@@ -13,7 +13,7 @@ const max_runs = 10_000
 
 // These two bound the memory and the time that a report takes.
 const max_apps_per_run = 1_000
-const max_run_weight = 1_000_000
+pub const max_run_weight = 1_000_000
 
 // Events are saved in pages, so that even the longest run has few rows.
 const page_size = 128

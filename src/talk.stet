@@ -103,14 +103,10 @@ fn respond(
       if receipt.has_conflict { open_run = none }
       receipt.replies.join("\n")
     }
-    :report(kind, run, model) => {
-      outbox.flush(edit connection)  // Earlier replies needn't wait for the replay.
-      listing(turns.run_report(run, () => make_report(kind, run, model)))
-    }
-    :causes(run, model, app) => {
-      outbox.flush(edit connection)
-      listing(turns.run_report(run, () => list_causes(run, model, app)))
-    }
+    :report(kind, run, model) =>
+      answer_report(edit connection, edit outbox, run, () => make_report(kind, run, model))
+    :causes(run, model, app) =>
+      answer_report(edit connection, edit outbox, run, () => list_causes(run, model, app))
     :list_runs =>
       listing(database.state().all_runs().map(((name, run)) => "{name} {run.events} {run.end}"))
     :delete(run) => {
@@ -201,6 +197,22 @@ fn record_each(edit state: State, run: RunId, batch: [Numbered]) -> Receipt {
 spec fn is_honest(reply: Str, state: State, run: Name, numbered: Numbered) -> Bool {
   reply.starts_with("ERR ")
     or (reply == "OK {numbered.number}" and state.event(run, numbered.number) == numbered.event)
+}
+
+fn answer_report<E: Copy>(
+  edit connection: listener.Connection,
+  edit outbox: Outbox,
+  run: Name,
+  make: concurrent fn() -> List<Text> fails E,
+) -> Text {
+  outbox.flush(edit connection)  // Earlier replies needn't wait for the replay.
+  turns.run_report(run, database.state().run(run).weight, () => {
+    // It's isolated, so that running out of memory doesn't end the connection.
+    tasks.isolated(() => listing(make())) catch tasks.StopReport(stop) {
+      if stop.reason is not :memory { fail listener.EndReason.stopped(stop.reason) }
+      none
+    }
+  })
 }
 
 // Reads one snapshot, so the run may go on growing meanwhile.

@@ -21,7 +21,7 @@ fn outcomes_of(asks: [Ask]) -> List<Outcome> {
   tasks.map(asks, ask => {
     _ = tasks.sleep(Duration.from_seconds(ask.delay.seconds))
     asked = ms_since(start)
-    began: Int? = run_report(ask.run.name, () => {
+    began: Int? = run_report(ask.run.name, max_run_weight, () => {
       now = ms_since(start)
       _ = tasks.sleep(Duration.from_seconds(ask.takes.seconds))
       now
@@ -60,4 +60,39 @@ test "a report waits only for its own run or for two others, and for a minute at
       expect running.has(waiting.run) or Set.of(running).size == 2
     }
   }
+}
+
+// ## Running out of memory
+
+// Asks for a report that takes 10 s, and runs out of memory if it begins before `fits_from`.
+// Returns the second in which it was answered, and whether it had fitted.
+fn ask_at(
+  second: Int,
+  run: Name,
+  weight: Size,
+  fits_from: Int,
+  start: MonotonicTime,
+) -> (Int, Bool) {
+  _ = tasks.sleep(Duration.from_seconds(second))
+  has_fitted = run_report(run, weight, () => {
+    fits = ms_since(start) >= fits_from * 1000
+    _ = tasks.sleep(10s)
+    if fits { true } else { none }
+  }) catch Rejection(:memory) {
+    false
+  }
+
+  (ms_since(start) / 1000, has_fitted)
+}
+
+test "a report that runs out of memory beside another is tried again after it" {
+  start = Clock.monotonic()
+  expect tasks.all(() => ask_at(0, "a", 1000, 15, start), () => ask_at(5, "b", 1000, 0, start))
+    == ((25, true), (15, true))
+}
+
+test "a report that never fits is refused after its second try, which a small run doesn't wait for" {
+  start = Clock.monotonic()
+  expect tasks.all(() => ask_at(0, "a", 1000, 999, start), () => ask_at(12, "b", 100, 0, start))
+    == ((20, false), (22, true))
 }
