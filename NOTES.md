@@ -11,14 +11,15 @@
 2. Work done on an app's behalf is charged to that app, and not to the service that did it.
 3. A restart ends every outstanding request, and the radio's tail. A transmission that's reported
    after a restart counts as begun no earlier than the restart, and pays its tail.
-4. An app's saving is what the phone would really have saved without it, and is never negative.
+4. An app's saving is what the phone would really have saved without it, and is never negative. The
+   exception is a WAKE that replaced another app's request, which is still taken to have ended there.
 5. An event that the server confirmed is never lost, and one that's sent again never counts twice.
 6. Once a connection's run is deleted, or one of its events conflicts, none of its later events is
    saved until it opens one again.
 7. An app's causes, with any REST, add up exactly to its share. Where there's no REST, the WAKE rows
    add up to its `awake`, and the SENT rows to its `sending` and `tail` together.
-8. A cause's saving is what the phone would really have saved without it. It's never negative, and
-   never more than that cause's energy.
+8. A cause's saving is what the phone would really have saved without it, with rule 4's exception.
+   It's never negative, and never more than that cause's energy.
 9. A request never keeps the phone awake after its time is up, in any report.
 10. Runs that are already saved give the same answers as before, and a phone can still resend their
     events and go on with them.
@@ -69,5 +70,3 @@
 - Events with the same time take effect in the order of their numbers.
 - Sending doesn't keep the phone awake. Only a request does.
 - Names are case-sensitive, and the server doesn't know which of them are services.
-- A saving takes away only the app's or the cause's own part in the work. Where one of its WAKEs
-  replaced a request for another app, that request is still taken to have ended there.

@@ -10,6 +10,9 @@ For any one app, it also shows which requests and senders that share went on.
 
 There's no sign-in, so listen only where you trust everyone who can connect.
 
+A backup is a copy of the data folder that's made while the server is stopped. A copy that's made
+while it runs may lack confirmed events.
+
 ## An example
 Connect with a tool such as `nc 127.0.0.1 7000`. You send the lines marked `>`.
 
@@ -61,8 +64,9 @@ requests each has. The radio is split by level: an app needs the power that the 
 drawing if that app were alone, and each milliwatt is split evenly among those that need it. So an
 app that sends during another's tail shares the tail, and pays alone for what it adds. (This is the
 Shapley value.) A saving is the total, less the total without that app's requests and transmissions.
-Work for several apps would still be done for the others. Totals and savings are exact. Shares are
-whole nanojoules, which moves each by less than 6 nJ a millisecond, as NOTES.md describes.
+Work for several apps would still be done for the others, and a request that one of its WAKEs
+replaced is still taken to have ended there. Totals and savings are exact. Shares are whole
+nanojoules, which moves each by less than 6 nJ a millisecond, as NOTES.md describes.
 
 ## An app's causes
 A *cause* is work that's charged to an app, its own or done for it: either all its WAKEs with one who
@@ -108,6 +112,10 @@ restart. `OK number` means that the event is on disk.
 | `n ms SENT who length [FOR app…]` | A transmission of `length` ms has just ended. Any part from before the run or the last restart is left out |
 | `n ms RESTART` | The phone restarted, which ends every request and the radio's tail |
 | `n ms TICK` | Time has passed |
+
+FOR has to name the app at the end of a chain of services, since work isn't passed along. If gps
+works for location, which works for maps, then gps sends `FOR maps`. With `FOR location`, location
+would be charged.
 
 TIMEOUT comes before FOR. An event with the word TIMEOUT, or a second FOR, among its apps gets
 `ERR bad` if the run hasn't used its number. One that's already saved can be resent, and is reported
