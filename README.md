@@ -184,7 +184,7 @@ staying awake, and each drop in the radio's power. The rules below are proved.
 - A run accepts its next event just when the time doesn't go back, it has room, and no app after the
   event's FOR is named TIMEOUT or FOR. It accepts a saved event again, and that changes nothing. It
   refuses another with that number, and a refused event changes nothing.
-- No change that the server can make adds an event with either of those words among its apps.
+- No change that the server can make adds an event with either of those words after its FOR.
 - An event gets `OK number` only if the run then has it under that number. That every accepted event
   gets its `OK`, and not an `ERR`, is only tested.
 - No change that the server can make alters or drops an event of a run that still exists. Deleting a
