@@ -123,6 +123,26 @@ test "after a refused event, a phone goes on by sending another under its number
   })
 }
 
+test "a malformed line leaves a gap only if its number wasn't used yet" {
+  with_server(() => {
+    expect send("phone", "OPEN r\n1 0 TICK\n2 10 WAKE a x") == "OK 0 0\nOK 1\nOK 2"
+    expect send("phone", "2 10 WAKE b bad tag\n3 20 SENT b 5") == "ERR bad\nOK 3"
+    expect send("phone", "4 30 WAKE b bad tag\n5 40 TICK") == "ERR bad\nERR gap"
+    expect send("team", "RUNS") == "OK 1\nr 3 20"
+  })
+}
+
+test "a resend may be spelled with other zeros and spaces, but must list the same apps in order" {
+  with_server(() => {
+    expect send("phone", "OPEN r\n1 5 WAKE gps fix FOR maps taxi\n2 5 SENT mail 1")
+      == "OK 0 0\nOK 1\nOK 2"
+    expect send("phone", "01  005 WAKE gps  fix FOR maps taxi") == "OK 1"
+    expect send("phone", "1 5 WAKE gps fix FOR taxi maps") == "ERR conflict"
+    expect send("phone", "OPEN r") == "OK 2 5"
+    expect send("phone", "2 5 SENT mail 1 FOR mail") == "ERR conflict"
+  })
+}
+
 test "a burst waits for the disk once, and not for the rest of an unfinished line" {
   with_server(() => {
     expect send("phone", "OPEN a") == "OK 0 0"
@@ -310,6 +330,21 @@ test "whatever a client writes before it reads, it gets every reply, in order" {
   })
 }
 
+test "a client that never reads is cut off after a minute, and can go on from what was saved" {
+  with_server(() => {
+    expect send("script", "OPEN r") == "OK 0 0"
+    log = List.filled_by(20_000, at => "{at + 1} {at + 1} TICK\n").join("")
+    _ = write_bytes("script", log, 0s)
+    scenarios.wait(65s)
+
+    [_, number, time] = send("again", "OPEN r").words().list()[..] else panic("OPEN has 3 words")
+    saved = number.to_int() else panic("that's a number")
+    expect time == number and 0 < saved < 20_000
+    expect send("again", "{saved + 1} {saved + 1} TICK") == "OK {saved + 1}"
+    expect write_bytes_until("script", "", 10s, reply => reply.is_closed()).is_closed()
+  })
+}
+
 // ## Reports
 
 const monday = """
@@ -368,6 +403,64 @@ test "a transmission that's reported after a restart begins no earlier, and pays
   with_server(() => {
     _ = send("phone", "{pixel}\nOPEN r\n1 1500 RESTART\n2 1500 SENT mail 1000\n3 60000 TICK")
     expect send("team", "SHARES r pixel").ends_with("SHARE mail 5 awake=0 sending=0 tail=5")
+  })
+}
+
+test "work isn't passed along a chain of services" {
+  with_server(() => {
+    expect send("phone", "{pixel}\nOPEN r") == "OK\nOK 0 0"
+    events: List<Text> = [
+      "0 WAKE gps fix FOR location",
+      "0 WAKE location fix FOR maps",
+      "10000 RELEASE location fix",
+      "14000 TICK",
+    ]
+
+    confirm("phone", events, 0)
+    expect send("team", "SHARES r pixel").lines()[2..] == [
+      "TOTAL 1.47",
+      "IDLE 0.07",
+      "SHARE location 0.9 awake=0.9 sending=0 tail=0",
+      "SHARE maps 0.5 awake=0.5 sending=0 tail=0",
+    ]
+    expect send("team", "SAVINGS r pixel").lines()[3..] == ["SAVING location 0.4", "SAVING maps 0"]
+    expect send("team", "CAUSES r pixel gps") == "ERR missing"
+  })
+}
+
+test "a request that an app's WAKE replaced stays ended in that app's saving" {
+  with_server(() => {
+    expect send("phone", "{pixel}\nOPEN r") == "OK\nOK 0 0"
+    events: List<Text> = [
+      "0 WAKE gps fix FOR a",
+      "1000 WAKE gps fix TIMEOUT 2000 FOR b",
+      "60000 TICK",
+    ]
+
+    confirm("phone", events, 0)
+    expect send("team", "SAVINGS r pixel") == """
+      OK 4
+      RUN ms=60000 restarts=0 stray_releases=0
+      TOTAL 0.6
+      SAVING b 0.2
+      SAVING a 0.1
+      """
+  })
+}
+
+test "apps that tie are in ASCII order, and capitals matter in names and commands" {
+  with_server(() => {
+    expect send("phone", "{pixel}\nOPEN r") == "OK\nOK 0 0"
+    confirm("phone", ["0 WAKE s x FOR mail Mail 9 10", "1000 TICK"], 0)
+    apps: List<Text> = ["10", "9", "Mail", "mail"]
+    expect send("team", "SHARES r pixel").lines()[4..].join("\n")
+      == apps.map(app => "SHARE {app} 0.025 awake=0.025 sending=0 tail=0").join("\n")
+    expect send("team", "SAVINGS r pixel").lines()[3..].join("\n")
+      == apps.map(app => "SAVING {app} 0").join("\n")
+
+    expect send("team", "SHARES R pixel") == "ERR missing"
+    reply = write_bytes("team", "shares r pixel\n", 1s)
+    expect reply.bytes() == "ERR unknown\n" and reply.is_closed()
   })
 }
 
