@@ -47,10 +47,12 @@ test "a line that's too long closes the connection" {
   })
 }
 
-test "a write that can't be saved isn't confirmed" {
+test "a write that can't be saved isn't confirmed, and closes the connection" {
   with_server(() => {
     set_disk_fault(:full)
-    expect send("team", pixel) == "ERR down"
+    reply = write_bytes("team", "{pixel}\n", 10s)
+    expect reply.bytes() == "ERR down\n"
+    expect reply.is_closed()
   })
 }
 

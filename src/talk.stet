@@ -33,28 +33,10 @@ pub fn handle_connection(edit connection: listener.Connection) {
   loop {
     if outbox.is_full() or next_line(connection) is none { outbox.flush(edit connection) }
     connection.mark_idle()  // A shutdown doesn't wait for a connection that is between requests.
-    line = connection.read_line(max_line_size) catch :too_long {
-      outbox.add("ERR long")
-      break
-    }
-
-    // Otherwise a full listener would drop a phone whose naps in one line add up to an hour.
-    connection.evict_when_full = :never
-    reply = respond(line, edit connection, edit outbox, edit open_run) catch e {
-      match e {
-        // The client may be speaking another protocol, so its later lines mustn't run as commands.
-        Rejection(:unknown) => {
-          outbox.add("ERR unknown")
-          break
-        }
-        Rejection(reason) => refusal(reason)
-        listener.EndReason(reason) => fail reason
-        error.Error(failure) => {
-          Log.line("can't use the store: {failure}")
-          outbox.add("ERR down")
-          break
-        }
-      }
+    reply = answer_next_line(edit connection, edit outbox, edit open_run) catch Rejection(reason) {
+      outbox.add(reason.reply())
+      if reason.closes_connection() { break }
+      continue
     }
 
     outbox.add(reply)
@@ -65,8 +47,26 @@ pub fn handle_connection(edit connection: listener.Connection) {
 
 pub fn send_goodbye(socket: net.Conn, reason: listener.EndReason) {
   match reason {
-    :full => _ = Net.write(socket, "ERR busy\n")
+    :full => _ = Net.write(socket, "{Rejection.busy.reply()}\n")
     :too_long | :draining | :idle | :stopped(_) | :closed | :aborted => {}
+  }
+}
+
+fn answer_next_line(
+  edit connection: listener.Connection,
+  edit outbox: Outbox,
+  edit open_run: RunId?,
+) -> Text {
+  line = connection.read_line(max_line_size) catch :too_long { fail Rejection.long }
+
+  // A full listener may evict a client that hasn't sent a line yet, so this can't go in `options`.
+  // After that it mustn't, or it would drop a phone whose naps in one line add up to an hour. Only
+  // the first time changes anything.
+  connection.evict_when_full = :never
+
+  respond(line, edit connection, edit outbox, edit open_run) catch error.Error(failure) {
+    Log.line("can't use the store: {failure}")
+    fail Rejection.down
   }
 }
 
@@ -138,8 +138,6 @@ pub fn sweep_leftovers() {
   }
 }
 
-fn refusal(reason: Rejection) -> Text { "ERR {reason.name}" }
-
 fn listing(lines: [Text]) -> Text {
   var reply = "OK {lines.size}"
   for line in lines { reply.add("\n{line}") }
@@ -185,7 +183,7 @@ fn record_each(edit state: State, run: RunId, batch: [Numbered]) -> Receipt {
       "OK {numbered.number}"
     } catch Rejection(reason) {
       if reason is :conflict { has_conflict = true }
-      refusal(reason)
+      reason.reply()
     }
 
     replies.push(reply)
