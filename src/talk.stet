@@ -8,17 +8,15 @@ import server/rules
 import server/store
 import ./bill
 import ./breakdown
-import ./event { Numbered }
+import ./inbox
 import ./outbox { Outbox }
 import ./protocol
 import ./rejection { Rejection }
 import ./report
-import ./state { Run, RunId, State, database }
+import ./runs
+import ./state { RunId, database }
 import ./turns
 import ./units { Name }
-
-const max_line_size = 4_096
-const max_batch_size = 1_000
 
 pub const options: listener.Options = listener.Options {
   idle_timeout: 1h,  // A sleeping phone has nothing to say, even partway through a line.
@@ -31,7 +29,7 @@ pub fn handle_connection(edit connection: listener.Connection) {
 
   var open_run: RunId? = none, outbox = Outbox()
   loop {
-    if outbox.is_full() or next_line(connection) is none { outbox.flush(edit connection) }
+    if outbox.is_full() or inbox.peek_line(connection) is none { outbox.flush(edit connection) }
     connection.mark_idle()  // A shutdown doesn't wait for a connection that is between requests.
     reply = answer_next_line(edit connection, edit outbox, edit open_run) catch Rejection(reason) {
       outbox.add(reason.reply())
@@ -57,7 +55,7 @@ fn answer_next_line(
   edit outbox: Outbox,
   edit open_run: RunId?,
 ) -> Text {
-  line = connection.read_line(max_line_size) catch :too_long { fail Rejection.long }
+  line = inbox.read_line(edit connection)
 
   // A full listener may evict a client that hasn't sent a line yet, so this can't go in `options`.
   // After that it mustn't, or it would drop a phone whose naps in one line add up to an hour. Only
@@ -68,12 +66,6 @@ fn answer_next_line(
     Log.line("can't use the store: {failure}")
     fail Rejection.down
   }
-}
-
-// The next line, if all of it has arrived.
-fn next_line(connection: listener.Connection) -> [u8]? {
-  size = try connection.buffered().first_items(max_line_size).find('\n')
-  connection.buffered()[..size]
 }
 
 fn respond(
@@ -91,15 +83,13 @@ fn respond(
       "OK"
     }
     :open(name) => {
-      run = open(name)
+      run = runs.open(name)
       open_run = RunId { name, serial: run.serial }
       "OK {run.events} {run.end}"
     }
     :event(numbered) => {
       run = open_run else fail Rejection.missing
-      batch = read_batch(edit connection, numbered)
-      receipt =
-        database.change(rules.no_caller(), (state, _) => record_each(edit state, run, batch))
+      receipt = runs.record(run, inbox.read_batch(edit connection, numbered))
       if receipt.has_conflict { open_run = none }
       receipt.replies.join("\n")
     }
@@ -110,31 +100,9 @@ fn respond(
     :list_runs =>
       listing(database.state().all_runs().map(((name, run)) => "{name} {run.events} {run.end}"))
     :delete(run) => {
-      database.change(rules.no_caller(), (state, _) => state.delete_run(run))
-      sweep(run)
+      runs.delete(run)
       "OK"
     }
-  }
-}
-
-fn open(name: Name) -> Run {
-  loop {
-    return database.change(rules.no_caller(), (state, _) => state.open_run(name)) else continue
-  }
-}
-
-// Frees a deleted run's pages in many small changes, so that other writes get their turns.
-fn sweep(name: Name) {
-  while database.change(rules.no_caller(), (state, _) => state.sweep(name)) {}
-}
-
-// Finishes any delete that was cut short before the server started. It's isolated, so that
-// running out of memory here doesn't end the server.
-pub fn sweep_leftovers() {
-  tasks.isolated(() => {
-    for name in store.read_state(database.state(), state => state.unswept()) { sweep(name) }
-  }) catch failure {
-    if not tasks.is_canceled() { Log.line("can't free a deleted run's events: {failure}") }
   }
 }
 
@@ -142,59 +110,6 @@ fn listing(lines: [Text]) -> Text {
   var reply = "OK {lines.size}"
   for line in lines { reply.add("\n{line}") }
   reply
-}
-
-// Returns `first` and the events that have already arrived behind it, so that a burst waits for the
-// disk only once. Any other line is left for the next read.
-fn read_batch(edit connection: listener.Connection, take first: Numbered) -> List<Numbered> {
-  var batch: List<Numbered> = [first]
-  while batch.size < max_batch_size {
-    line = next_line(connection) else break
-    request = protocol.parse(line) catch _ { break }
-    :event(next) = request else break
-    batch.push(next)
-    connection.skip(line.size + 1)
-  }
-
-  batch
-}
-
-// There's a reply for each event of a batch. A conflict shows that the phone is sending some other
-// recording, so the run mustn't get its later events, even those whose numbers are free.
-data Receipt { replies: List<Text>, has_conflict: Bool }
-
-fn record_each(edit state: State, run: RunId, batch: [Numbered]) -> Receipt {
-  claim result.replies.size == batch.size
-
-  // An event is either refused, or else confirmed by its own number and saved under it.
-  claim if (old state).is_valid() {
-    every i, numbered in batch { is_honest(result.replies[i], state, run.name, numbered) }
-  }
-
-  var replies = List<Text>(), has_conflict = false
-  for at, numbered in batch {
-    invariant if (old state).is_valid() {
-      state.is_valid() and every i in 0..at { is_honest(replies[i], state, run.name, batch[i]) }
-    }
-
-    reply = {
-      if has_conflict { fail Rejection.missing }
-      state.record(run, numbered)
-      "OK {numbered.number}"
-    } catch Rejection(reason) {
-      if reason is :conflict { has_conflict = true }
-      reason.reply()
-    }
-
-    replies.push(reply)
-  }
-
-  Receipt { replies, has_conflict }
-}
-
-spec fn is_honest(reply: Str, state: State, run: Name, numbered: Numbered) -> Bool {
-  reply.starts_with("ERR ")
-    or (reply == "OK {numbered.number}" and state.event(run, numbered.number) == numbered.event)
 }
 
 fn answer_report<E: Copy>(
