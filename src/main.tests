@@ -881,9 +881,9 @@ test "whatever was resent, refused or deleted, a report is of just the confirmed
       model = model_of(pixel.trim_prefix("MODEL pixel "))
       costs = bill.replay(timeline, model)
       _ = send("reader", "OPEN {run.name}")
-      for kind in report.Kind.all {
-        lines = report.lines(kind, timeline, costs)
-        expect send("reader", "{kind.name.upper_ascii()} {run.name} pixel")
+      for ranking in report.Ranking.all {
+        lines = report.ranking_lines(ranking, timeline, costs)
+        expect send("reader", "{ranking.name.upper_ascii()} {run.name} pixel")
           == "OK {lines.size}\n" + lines.join("\n")
       }
 

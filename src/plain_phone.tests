@@ -479,10 +479,10 @@ test "each report prints a plain phone's figures, in a row for each charged app"
   lines = lines_of(steps)
   timeline = timeline_of(lines.map(line => line[..]))
   real = bill.replay(timeline, model_of(phone.model_text(1)))
-  expect report.lines(:shares, timeline, real)[1..]
+  expect report.ranking_lines(:shares, timeline, real)[1..]
     == ["TOTAL {joules(total)}", "IDLE {joules(phone.energy(steps, []))}"]
       + shares.sorted().map(row => row.1)
-  expect report.lines(:savings, timeline, real)[1..]
+  expect report.ranking_lines(:savings, timeline, real)[1..]
     == ["TOTAL {joules(total)}"] + savings.sorted().map(row => row.1)
 }
 
@@ -504,7 +504,7 @@ test "CAUSES prints the lines that SHARES does, and a plain phone's row for each
   lines = lines_of(steps)
   events = lines.map(line => line[..])
   timeline = timeline_of(events)
-  shares = report.lines(:shares, timeline, real_bill(phone, steps, 1).0)
+  shares = report.ranking_lines(:shares, timeline, real_bill(phone, steps, 1).0)
   for app in charged_apps(steps) {
     energies = phone.dealt_causes(steps, app)
     var rows = List<(Int, Int, Text)>()
@@ -527,10 +527,11 @@ fn all_reports(phone: Phone, steps: [Step]) -> List<List<Text>> {
   events = lines.map(line => line[..])
   timeline = timeline_of(events)
   (real, _) = real_bill(phone, steps, 1)
-  report.Kind.all.map(kind => report.lines(kind, timeline, real)) + charged_apps(steps).map(app => {
-    costs = real_breakdown(phone, steps, 1, app)
-    report.cause_lines(timeline, app.name, causes_of(events, app.name), costs)
-  })
+  report.Ranking.all.map(ranking => report.ranking_lines(ranking, timeline, real))
+    + charged_apps(steps).map(app => {
+      costs = real_breakdown(phone, steps, 1, app)
+      report.cause_lines(timeline, app.name, causes_of(events, app.name), costs)
+    })
 }
 
 // With only one who, a request is often released or replaced around the time that it's up.

@@ -12,7 +12,6 @@ pub type Request =
   | open(run: Name)
   | event(Numbered)
   | report(kind: report.Kind, run: Name, model: Name)
-  | causes(run: Name, model: Name, app: Name)
   | list_runs
   | delete(run: Name)
 
@@ -21,9 +20,10 @@ pub fn parse(line: [u8]) -> Request {
   match words[..] {
     ["MODEL", name, ..] => :define_model(parse_name(name), parse_model(words[2..]))
     ["OPEN", run] => :open(parse_name(run))
-    ["SHARES", run, model] => :report(:shares, parse_name(run), parse_name(model))
-    ["SAVINGS", run, model] => :report(:savings, parse_name(run), parse_name(model))
-    ["CAUSES", run, model, app] => :causes(parse_name(run), parse_name(model), parse_name(app))
+    ["SHARES", run, model] => :report(:ranking(:shares), parse_name(run), parse_name(model))
+    ["SAVINGS", run, model] => :report(:ranking(:savings), parse_name(run), parse_name(model))
+    ["CAUSES", run, model, app] =>
+      :report(:causes(parse_name(app)), parse_name(run), parse_name(model))
     ["RUNS"] => :list_runs
     ["DELETE", run] => :delete(parse_name(run))
     ["MODEL" | "OPEN" | "SHARES" | "SAVINGS" | "CAUSES" | "RUNS" | "DELETE", ..] =>

@@ -9,25 +9,30 @@ import ./units { Name, Nanojoules }
 
 type Joules = Decimal(9)
 
-pub type Kind = shares | savings
+// Every report is either a ranking of a run's apps, or one app's causes.
+pub type Kind = ranking(Ranking) | causes(app: Name)
+
+// ## Rankings of the apps
+
+pub type Ranking = shares | savings
 
 data Row { app: Name, account: Account }
 
-pub fn lines(kind: Kind, timeline: Timeline, bill: Bill) -> List<Text> {
+pub fn ranking_lines(ranking: Ranking, timeline: Timeline, bill: Bill) -> List<Text> {
   proved require bill.accounts.size == timeline.apps.size
 
   // After the headings, there's a line for each row and no more.
-  spec headings = if kind is :shares { 3 } else { 2 }
+  spec headings = if ranking is :shares { 3 } else { 2 }
   claim result.size == headings + timeline.apps.size
   claim result[1] == "TOTAL {joules(bill.total)}"
-  claim if kind is :shares { result[2] == "IDLE {joules(bill.idle)}" }
-  claim every i, row in rows(kind, timeline.apps, bill.accounts) {
-    result[headings + i] == row_line(kind, row)
+  claim if ranking is :shares { result[2] == "IDLE {joules(bill.idle)}" }
+  claim every i, row in rows(ranking, timeline.apps, bill.accounts) {
+    result[headings + i] == row_line(ranking, row)
   }
 
   var lines: List<Text> = [run_line(timeline), "TOTAL {joules(bill.total)}"]
-  if kind is :shares { lines.push("IDLE {joules(bill.idle)}") }
-  for row in rows(kind, timeline.apps, bill.accounts) { lines.push(row_line(kind, row)) }
+  if ranking is :shares { lines.push("IDLE {joules(bill.idle)}") }
+  for row in rows(ranking, timeline.apps, bill.accounts) { lines.push(row_line(ranking, row)) }
   lines
 }
 
@@ -36,7 +41,7 @@ fn run_line(timeline: Timeline) -> Text {
   "RUN ms={timeline.end} restarts={restarts} stray_releases={timeline.stray_releases}"
 }
 
-fn rows(kind: Kind, apps: [Name], accounts: [Account]) -> List<Row> {
+fn rows(ranking: Ranking, apps: [Name], accounts: [Account]) -> List<Row> {
   proved require accounts.size == apps.size
 
   // Each app has one row, with its own account.
@@ -45,11 +50,11 @@ fn rows(kind: Kind, apps: [Name], accounts: [Account]) -> List<Row> {
 
   // The costliest is first.
   claim every i in 1..result.size {
-    figure(kind, result[i - 1].account) >= figure(kind, result[i].account)
+    figure(ranking, result[i - 1].account) >= figure(ranking, result[i].account)
   }
 
   var rows = List.filled_by(apps.size, i => Row { app: apps[i], account: accounts[i] })
-  match kind {
+  match ranking {
     :shares => rows.sort_by(row => (-row.account.share(), row.app[..]))
     :savings => rows.sort_by(row => (-row.account.saving, row.app[..]))
   }
@@ -57,20 +62,20 @@ fn rows(kind: Kind, apps: [Name], accounts: [Account]) -> List<Row> {
   rows
 }
 
-spec fn figure(kind: Kind, account: Account) -> Int {
-  if kind is :shares { account.awake + account.sending + account.tail } else { account.saving }
+spec fn figure(ranking: Ranking, account: Account) -> Int {
+  if ranking is :shares { account.awake + account.sending + account.tail } else { account.saving }
 }
 
-fn row_line(kind: Kind, row: Row) -> Text {
-  claim if kind is :savings { result == "SAVING {row.app} {joules(row.account.saving)}" }
-  claim if kind is :shares {
+fn row_line(ranking: Ranking, row: Row) -> Text {
+  claim if ranking is :savings { result == "SAVING {row.app} {joules(row.account.saving)}" }
+  claim if ranking is :shares {
     result
       == "SHARE {row.app} {joules(row.account.share())} awake={joules(row.account.awake)}"
         + " sending={joules(row.account.sending)} tail={joules(row.account.tail)}"
   }
 
   Row { app, account } = row
-  match kind {
+  match ranking {
     :shares => "SHARE {app} {joules(account.share())} awake={joules(account.awake)}"
       + " sending={joules(account.sending)} tail={joules(account.tail)}"
     :savings => "SAVING {app} {joules(account.saving)}"

@@ -68,7 +68,7 @@ test "a misplaced timeout that's already saved is reported and resent, but no ne
   state.record_line("2 3000 TICK")
   model = model_of("IDLE 5 AWAKE 100 SEND 1000 TAIL 600 5000 TAIL 200 10000")
   timeline = state.timeline("r")
-  expect report.lines(:shares, timeline, bill.replay(timeline, model)).join("\n") == """
+  expect report.ranking_lines(:shares, timeline, bill.replay(timeline, model)).join("\n") == """
     RUN ms=3000 restarts=0 stray_releases=0
     TOTAL 0.315
     IDLE 0.015

@@ -95,8 +95,6 @@ fn respond(
     }
     :report(kind, run, model) =>
       answer_report(edit connection, edit outbox, run, () => make_report(kind, run, model))
-    :causes(run, model, app) =>
-      answer_report(edit connection, edit outbox, run, () => list_causes(run, model, app))
     :list_runs =>
       listing(database.state().all_runs().map(((name, run)) => "{name} {run.events} {run.end}"))
     :delete(run) => {
@@ -128,23 +126,22 @@ fn answer_report<E: Copy>(
   })
 }
 
-// Reads one snapshot, so the run may go on growing meanwhile.
+// It reads one snapshot, so the run may go on growing meanwhile.
 fn make_report(kind: report.Kind, run: Name, model_name: Name) -> List<Text> {
   snapshot = database.state()
   model = snapshot.model(model_name)
   timeline = store.read_state(snapshot, state => state.timeline(run))
-  cores.compute(() => report.lines(kind, timeline, bill.replay(timeline, model)))
-    else fail Rejection.busy
-}
+  lines = match kind {
+    :ranking(ranking) =>
+      cores.compute(() => report.ranking_lines(ranking, timeline, bill.replay(timeline, model)))
+    :causes(app) => {
+      index = timeline.apps.find(app) else fail Rejection.missing
+      causes = store.read_state(snapshot, state => state.causes(run, app))
+      cores.compute(() => {
+        report.cause_lines(timeline, app, causes, breakdown.replay(timeline, model, index, causes))
+      })
+    }
+  }
 
-// The timeline and the causes have to come from one snapshot.
-fn list_causes(run: Name, model_name: Name, app: Name) -> List<Text> {
-  snapshot = database.state()
-  model = snapshot.model(model_name)
-  timeline = store.read_state(snapshot, state => state.timeline(run))
-  index = timeline.apps.find(app) else fail Rejection.missing
-  causes = store.read_state(snapshot, state => state.causes(run, app))
-  cores.compute(() => {
-    report.cause_lines(timeline, app, causes, breakdown.replay(timeline, model, index, causes))
-  }) else fail Rejection.busy
+  lines else fail Rejection.busy
 }
