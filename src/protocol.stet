@@ -1,4 +1,4 @@
-// Parses a line into a request. README.md describes the protocol.
+// Parses a line into a request, and frames a listing. README.md describes the protocol.
 import ./event { Action, Event, EventNumber, Numbered, Work }
 import ./model { Model, Stage }
 import ./rejection { Rejection }
@@ -35,6 +35,13 @@ pub fn parse(line: [u8]) -> Request {
 
 // Returns whether the line is an OPEN, even a malformed one.
 pub fn is_open(line: [u8]) -> Bool { line.words().first() is some(word) and word == "OPEN" }
+
+// A reply of several lines begins with their number.
+pub fn listing(lines: [Text]) -> Text {
+  var reply = "OK {lines.size}"
+  for line in lines { reply.add("\n{line}") }
+  reply
+}
 
 // ## Events
 

@@ -1,22 +1,16 @@
-// Handles one connection. A write gets its reply only once it's on disk.
-import cores
+// Serves one connection: reads each line, passes its command on, and sends the reply. A write gets
+// its reply only once it's on disk.
 import error
 import net
-import tasks
 import server/listener
 import server/rules
-import server/store
-import ./bill
-import ./breakdown
 import ./inbox
 import ./outbox { Outbox }
 import ./protocol
 import ./rejection { Rejection }
-import ./report
+import ./reporting
 import ./runs
 import ./state { RunId, database }
-import ./turns
-import ./units { Name }
 
 pub const options: listener.Options = listener.Options {
   idle_timeout: 1h,  // A sleeping phone has nothing to say, even partway through a line.
@@ -93,55 +87,17 @@ fn respond(
       if receipt.has_conflict { open_run = none }
       receipt.replies.join("\n")
     }
-    :report(kind, run, model) =>
-      answer_report(edit connection, edit outbox, run, () => make_report(kind, run, model))
-    :list_runs =>
-      listing(database.state().all_runs().map(((name, run)) => "{name} {run.events} {run.end}"))
+    :report(kind, run, model) => {
+      outbox.flush(edit connection)  // Earlier replies needn't wait for the replay.
+      reporting.answer(kind, run, model)
+    }
+    :list_runs => {
+      all_runs = database.state().all_runs()
+      protocol.listing(all_runs.map(((name, run)) => "{name} {run.events} {run.end}"))
+    }
     :delete(run) => {
       runs.delete(run)
       "OK"
     }
   }
-}
-
-fn listing(lines: [Text]) -> Text {
-  var reply = "OK {lines.size}"
-  for line in lines { reply.add("\n{line}") }
-  reply
-}
-
-fn answer_report<E: Copy>(
-  edit connection: listener.Connection,
-  edit outbox: Outbox,
-  run: Name,
-  make: concurrent fn() -> List<Text> fails E,
-) -> Text {
-  outbox.flush(edit connection)  // Earlier replies needn't wait for the replay.
-  turns.run_report(run, database.state().run(run).weight, () => {
-    // It's isolated, so that running out of memory doesn't end the connection.
-    tasks.isolated(() => listing(make())) catch tasks.StopReport(stop) {
-      if stop.reason is not :memory { fail listener.EndReason.stopped(stop.reason) }
-      none
-    }
-  })
-}
-
-// It reads one snapshot, so the run may go on growing meanwhile.
-fn make_report(kind: report.Kind, run: Name, model_name: Name) -> List<Text> {
-  snapshot = database.state()
-  model = snapshot.model(model_name)
-  timeline = store.read_state(snapshot, state => state.timeline(run))
-  lines = match kind {
-    :ranking(ranking) =>
-      cores.compute(() => report.ranking_lines(ranking, timeline, bill.replay(timeline, model)))
-    :causes(app) => {
-      index = timeline.apps.find(app) else fail Rejection.missing
-      causes = store.read_state(snapshot, state => state.causes(run, app))
-      cores.compute(() => {
-        report.cause_lines(timeline, app, causes, breakdown.replay(timeline, model, index, causes))
-      })
-    }
-  }
-
-  lines else fail Rejection.busy
 }

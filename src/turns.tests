@@ -1,5 +1,6 @@
 import tasks
 
+// One run is named like `slots_key`, to show that its own key doesn't clash with that.
 type RunName = a | b | c | reports
 
 // In seconds. They're coarse, so that queues often last for over a minute.
@@ -77,7 +78,8 @@ fn ask_at(
   has_fitted = run_report(run, weight, () => {
     fits = ms_since(start) >= fits_from * 1000
     _ = tasks.sleep(10s)
-    if fits { true } else { none }
+    if not fits { fail Rejection.memory }
+    true
   }) catch Rejection(:memory) {
     false
   }
@@ -95,4 +97,10 @@ test "a report that never fits is refused after its second try, which a small ru
   start = Clock.monotonic()
   expect tasks.all(() => ask_at(0, "a", 1000, 999, start), () => ask_at(12, "b", 100, 0, start))
     == ((20, false), (22, true))
+}
+
+test "a run of over a tenth of the weight waits for the second try" {
+  start = Clock.monotonic()
+  expect tasks.all(() => ask_at(0, "a", 1000, 999, start), () => ask_at(12, "b", 101, 0, start))
+    == ((20, false), (30, true))
 }
