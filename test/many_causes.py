@@ -1,40 +1,25 @@
 #!/usr/bin/env python3
 # An app that leaks a new tag every time has to be answered in seconds, even if its run is full, all
-# the other apps overlap it or each request has a timeout. The test runner sets PROGRAM and PORT.
-import os
-import socket
-import subprocess
-import threading
+# the other apps overlap it or each request has a timeout.
 import time
 from decimal import Decimal
 
-PORT = int(os.environ["PORT"])
+from harness import Client, server
+
 EVENTS = 1_000_000
 AWAKE = 49_999_999  # In microwatts. It's large, so that a million causes get unequal parts.
 
 
 def causes(run, actions):
     """Records an action each millisecond, and returns the rows for the app "leaky"."""
-    with socket.create_connection(("127.0.0.1", PORT), timeout=120) as connection:
-        replies = connection.makefile()
+    phone = Client()
+    phone.expect(f"MODEL m IDLE 5 AWAKE {AWAKE / 1000} SEND 1000 TAIL 601 5000 TAIL 200 10000", "OK")
+    phone.record(run, (f"{at} {action}" for at, action in enumerate(actions)))
 
-        def expect(line, expected):
-            connection.sendall(f"{line}\n".encode())
-            reply = replies.readline().rstrip("\n")
-            assert reply == expected, f"{line} gave {reply!r}"
-
-        expect(f"MODEL m IDLE 5 AWAKE {AWAKE / 1000} SEND 1000 TAIL 601 5000 TAIL 200 10000", "OK")
-        expect(f"OPEN {run}", "OK 0 0")
-        stream = "".join(f"{at + 1} {at} {action}\n" for at, action in enumerate(actions)).encode()
-        threading.Thread(target=connection.sendall, args=[stream], daemon=True).start()
-        for number in range(1, EVENTS + 1):
-            assert replies.readline() == f"OK {number}\n", f"{run}: {number} wasn't confirmed"
-
-        began = time.monotonic()
-        expect(f"CAUSES {run} m leaky", "OK 1003")
-        seconds = time.monotonic() - began
-        assert seconds < 20, f"{run} took {seconds:.0f} s"  # It takes about one.
-        _, share, *rows, rest = [replies.readline().split() for _ in range(1003)]
+    began = time.monotonic()
+    _, share, *rows, rest = phone.rows(f"CAUSES {run} m leaky", 1003)
+    seconds = time.monotonic() - began
+    assert seconds < 20, f"{run} took {seconds:.0f} s"  # It takes about one.
 
     # Only this app keeps the phone awake, and it does so throughout.
     assert nanojoules(share[2]) == AWAKE * (EVENTS - 1), share
@@ -50,11 +35,7 @@ def nanojoules(joules):
     return int(Decimal(joules) * 10**9)
 
 
-command = [os.environ["PROGRAM"], "--listen", f"127.0.0.1:{PORT}", "--data", "data"]
-server = subprocess.Popen(command, stdout=subprocess.PIPE)
-try:
-    assert server.stdout.readline().startswith(b"listening"), "the server didn't start"
-
+with server():
     rows = causes("full", (f"WAKE leaky t{at}" for at in range(EVENTS)))
     assert rows[-1][2] == "causes=999000", rows[-1]
     for place in [0, 1, 999]:
@@ -72,5 +53,3 @@ try:
         at = int(row[2][1:])
         held = min(timeout(at), EVENTS - 1 - at)
         assert row[5:8] == ["holds=1", f"unreleased={int(held < timeout(at))}", f"held={held}"], row
-finally:
-    server.kill()

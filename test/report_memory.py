@@ -1,57 +1,10 @@
 #!/usr/bin/env python3
-# A report that doesn't fit in memory gets ERR memory, and its connection goes on. The test runner
-# sets PROGRAM and PORT.
+# A report that doesn't fit in memory gets ERR memory, and its connection goes on.
 import concurrent.futures
-import contextlib
-import os
-import socket
-import subprocess
-import threading
 
-PORT = int(os.environ["PORT"])
+from harness import PIXEL, Client, server
+
 APP = "com.example.mail"
-
-
-@contextlib.contextmanager
-def server_with(memory):
-    command = [os.environ["PROGRAM"], "--listen", f"127.0.0.1:{PORT}", "--data", "data"]
-    environment = {**os.environ, "STET_MEMORY": memory}
-    server = subprocess.Popen(command, stdout=subprocess.PIPE, env=environment)
-    try:
-        assert server.stdout.readline().startswith(b"listening"), "the server didn't start"
-        yield
-    finally:
-        server.kill()
-        server.wait()
-
-
-class Client:
-    def __init__(self):
-        self.socket = socket.create_connection(("127.0.0.1", PORT), timeout=120)
-        self.replies = self.socket.makefile()
-
-    def send(self, line):
-        self.socket.sendall(f"{line}\n".encode())
-
-    def read(self):
-        return self.replies.readline().rstrip("\n")
-
-    def expect(self, line, expected):
-        self.send(line)
-        reply = self.read()
-        assert reply == expected, f"{line} gave {reply!r}"
-
-    def report(self, line):
-        self.send(line)
-        reply = self.read()
-        return [self.read() for _ in range(int(reply[3:]))] if reply.startswith("OK ") else reply
-
-    def record(self, run, events):
-        self.expect(f"OPEN {run}", "OK 0 0")
-        lines = [f"{number} {event}" for number, event in enumerate(events, 1)]
-        threading.Thread(target=self.send, args=["\n".join(lines)], daemon=True).start()
-        for number in range(1, len(lines) + 1):
-            assert self.read() == f"OK {number}", f"{run}: {number} wasn't confirmed"
 
 
 def jobs(count):
@@ -62,9 +15,9 @@ def reports_of(run):
     return [f"SHARES {run} pixel", f"SAVINGS {run} pixel", f"CAUSES {run} pixel {APP}"]
 
 
-with server_with("1G"):
+with server(memory="1G"):
     team = Client()
-    team.expect("MODEL pixel IDLE 5 AWAKE 100 SEND 1000 TAIL 600 5000 TAIL 200 10000", "OK")
+    team.expect(PIXEL, "OK")
     team.record("large", jobs(1_000_000))
     team.record("medium", jobs(150_000))
     team.record("sends", (f"{n} SENT radio 1 FOR {APP} maps" for n in range(500_000)))
@@ -73,7 +26,7 @@ with server_with("1G"):
     assert all(isinstance(answer, list) for answer in answers.values()), "1 GB wasn't enough"
     assert answers["SHARES large pixel"][1] == "TOTAL 104.9999"
 
-with server_with("64M"):
+with server(memory="64M"):
     team = Client()
     team.expect("OPEN new", "OK 0 0")
     for line in reports_of("large"):
@@ -84,7 +37,7 @@ with server_with("64M"):
 
 # Memory runs out at a different stage under each limit. The answer is whole, or else ERR memory.
 for megabytes in [48, 96, 256, 384]:
-    with server_with(f"{megabytes}M"):
+    with server(memory=f"{megabytes}M"):
         team = Client()
         team.expect(f"OPEN beside-{megabytes}", "OK 0 0")
         for number, (line, answer) in enumerate(answers.items(), 1):
@@ -92,9 +45,9 @@ for megabytes in [48, 96, 256, 384]:
             team.expect(f"{number} 0 TICK", f"OK {number}")
 
 # A report that fits by itself is answered, even while another run's keep using up the memory.
-with server_with("128M"):
+with server(memory="128M"):
     team, greedy = Client(), Client()
-    greedy.send("\n".join(reports_of("large") * 4))
+    greedy.send(*reports_of("large") * 4)
     with concurrent.futures.ThreadPoolExecutor() as pool:
         refusals = pool.submit(lambda: [greedy.read() for _ in range(12)])
         while not refusals.done():
