@@ -1,7 +1,7 @@
 import ./helpers { model_of, timeline_of }
 
 // The powers are 5, 100, 1000, 600 and 200 microwatts, so that the sums are easy to follow.
-fn bill_for(lines: [Str]) -> Bill {
+fn bill_for(lines: [Text]) -> Bill {
   model = model_of("IDLE 0.005 AWAKE 0.1 SEND 1 TAIL 0.6 50 TAIL 0.2 100")
   replay(timeline_of(lines), model)
 }

@@ -1,13 +1,11 @@
-import ./helpers { causes_of, model_of, timeline_of }
+import ./helpers { app_in, model_of }
 
 // The powers are 100, 1000, 600 and 200 microwatts, so that the sums are easy to follow.
 const phone = "IDLE 0.005 AWAKE 0.1 SEND 1 TAIL 0.6 50 TAIL 0.2 100"
 
 // Returns the energy and the saving of each of a's causes.
-fn costs_for(model_text: Str, lines: [Str]) -> List<(Int, Int)> {
-  timeline = timeline_of(lines)
-  app = timeline.apps.find("a") else panic("a is charged")
-  costs = replay(timeline, model_of(model_text), app, causes_of(lines, "a")).costs
+fn costs_for(model_text: Str, lines: [Text]) -> List<(Int, Int)> {
+  costs = app_in(lines, "a").breakdown(model_of(model_text)).costs
   costs.map(cost => (cost.energy, cost.saving))
 }
 

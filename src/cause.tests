@@ -1,6 +1,6 @@
 import ./helpers { causes_of }
 
-fn tally(lines: [Str]) -> Tally {
+fn tally(lines: [Text]) -> Tally {
   [(_, only)] = causes_of(lines, "a").list[..] else panic("there's one cause")
   only
 }

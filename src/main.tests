@@ -3,15 +3,13 @@ import tasks
 import server/scenarios {
   checkpoint, power_loss, send_sigterm, set_disk_fault, start, write_bytes, write_bytes_until,
 }
-import ./bill
-import ./breakdown
-import ./helpers { causes_of, model_of, timeline_of }
+import ./helpers { app_in, pixel_model, pixel_powers, ranking_report, timeline_of }
 import ./report
 import ./turns
 
 with scenarios
 
-const pixel = "MODEL pixel IDLE 5 AWAKE 100 SEND 1000 TAIL 600 5000 TAIL 200 10000"
+const pixel = "MODEL pixel {pixel_powers}"
 
 const listen: [Str] = ["--listen", "127.0.0.1:8090"]
 
@@ -876,25 +874,17 @@ test "whatever was resent, refused or deleted, a report is of just the confirmed
     }
 
     for run in RunName.all {
-      events = runs[Int(run)].map(event => event[..])
+      events = runs[Int(run)]
       timeline = timeline_of(events)
-      model = model_of(pixel.trim_prefix("MODEL pixel "))
-      costs = bill.replay(timeline, model)
       _ = send("reader", "OPEN {run.name}")
       for ranking in report.Ranking.all {
-        lines = report.ranking_lines(ranking, timeline, costs)
+        lines = ranking_report(ranking, timeline, pixel_model())
         expect send("reader", "{ranking.name.upper_ascii()} {run.name} pixel")
           == "OK {lines.size}\n" + lines.join("\n")
       }
 
-      for index, app in timeline.apps {
-        causes = causes_of(events, app)
-        lines = report.cause_lines(
-          timeline,
-          app,
-          causes,
-          breakdown.replay(timeline, model, index, causes),
-        )
+      for app in timeline.apps {
+        lines = app_in(events, app).causes_report(pixel_model())
         expect send("reader", "CAUSES {run.name} pixel {app}")
           == "OK {lines.size}\n" + lines.join("\n")
       }

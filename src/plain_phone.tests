@@ -2,8 +2,8 @@
 // millisecond at a time. It's written from the spec and README.md, knows nothing of layers or
 // spans, and finds a saving by running again without the app or the cause.
 import ./bill
-import ./breakdown
-import ./helpers { causes_of, model_of, timeline_of }
+import ./helpers { AppInRun, app_in, model_of, ranking_report, timeline_of }
+import ./model { Model }
 import ./report
 
 type App = a | b | c | d | e
@@ -308,14 +308,15 @@ fn holds_of(steps: [Step], app: App, request: Cause) -> List<Hold> {
 
 // ## The same run, through the real code
 
-fn Phone.model_text(self, scale: Int) -> Text {
+// Every power is multiplied by `scale`.
+fn Phone.real_model(self, scale: Int) -> Model {
   var text = "IDLE {milliwatts(@idle * scale)} AWAKE {milliwatts(@awake * scale)}"
   text.add(" SEND {milliwatts(@radio(0) * scale)}")
   for stage, (_, length) in @drops {
     text.add(" TAIL {milliwatts(@radio(stage + 1) * scale)} {length}")
   }
 
-  text
+  model_of(text)
 }
 
 fn milliwatts(microwatts: Int) -> Text { "{microwatts / 1000}.{(microwatts % 1000).zero_pad(3)}" }
@@ -345,15 +346,20 @@ fn for_clause(apps: [App]) -> Text {
 
 // Returns the bill with every power multiplied by `scale`, and an account for each of `App.all`.
 fn real_bill(phone: Phone, steps: [Step], scale: Int) -> (bill.Bill, List<bill.Account>) {
-  lines = lines_of(steps)
-  timeline = timeline_of(lines.map(line => line[..]))
-  real = bill.replay(timeline, model_of(phone.model_text(scale)))
+  timeline = timeline_of(lines_of(steps))
+  real = bill.replay(timeline, phone.real_model(scale))
   accounts = App.all.map(app => {
     if timeline.apps.find(app.name) is some(at) { real.accounts[at] } else { bill.Account {} }
   })
 
   (real, accounts)
 }
+
+fn real_ranking(ranking: report.Ranking, phone: Phone, steps: [Step]) -> List<Text> {
+  ranking_report(ranking, timeline_of(lines_of(steps)), phone.real_model(1))
+}
+
+fn real_app(steps: [Step], app: App) -> AppInRun { app_in(lines_of(steps), app.name) }
 
 test "the shares and the baseline add up to what a plain phone draws" (phone: Phone, steps: Steps) {
   (real, accounts) = real_bill(phone, steps, 1)
@@ -409,24 +415,16 @@ test "rounding moves a share by under a nanojoule for each cost, each millisecon
   }
 }
 
-fn real_breakdown(phone: Phone, steps: [Step], scale: Int, app: App) -> breakdown.Breakdown {
-  lines = lines_of(steps)
-  events = lines.map(line => line[..])
-  timeline = timeline_of(events)
-  index = timeline.apps.find(app.name) else panic("the app is charged")
-  breakdown.replay(timeline, model_of(phone.model_text(scale)), index, causes_of(events, app.name))
-}
-
 test "an app's portion is dealt out to the causes that need it" (phone: Phone, steps: Steps) {
   for app in charged_apps(steps) {
-    costs = real_breakdown(phone, steps, 1, app).costs
+    costs = real_app(steps, app).breakdown(phone.real_model(1)).costs
     expect costs.map(cost => cost.energy) == phone.dealt_causes(steps, app)
   }
 }
 
 test "a cause's saving is what a plain phone saves without it" (phone: Phone, steps: Steps) {
   for app in charged_apps(steps) {
-    costs = real_breakdown(phone, steps, 1, app).costs
+    costs = real_app(steps, app).breakdown(phone.real_model(1)).costs
     expect costs.map(cost => cost.saving)
       == plain_causes(steps, app).map(cause => phone.saved_without(steps, app, cause))
   }
@@ -439,7 +437,7 @@ test "an app's causes add up to its bill, and none would save more than it costs
 ) {
   (_, accounts) = real_bill(phone, steps, scale)
   for app in charged_apps(steps) {
-    real = real_breakdown(phone, steps, scale, app)
+    real = real_app(steps, app).breakdown(phone.real_model(scale))
     var requests = 0, senders = 0
     for at, cause in plain_causes(steps, app) {
       cost = real.costs[at]
@@ -476,13 +474,10 @@ test "each report prints a plain phone's figures, in a row for each charged app"
     savings.push((-saving, "SAVING {app.name} {joules(saving)}"))
   }
 
-  lines = lines_of(steps)
-  timeline = timeline_of(lines.map(line => line[..]))
-  real = bill.replay(timeline, model_of(phone.model_text(1)))
-  expect report.ranking_lines(:shares, timeline, real)[1..]
+  expect real_ranking(:shares, phone, steps)[1..]
     == ["TOTAL {joules(total)}", "IDLE {joules(phone.energy(steps, []))}"]
       + shares.sorted().map(row => row.1)
-  expect report.ranking_lines(:savings, timeline, real)[1..]
+  expect real_ranking(:savings, phone, steps)[1..]
     == ["TOTAL {joules(total)}"] + savings.sorted().map(row => row.1)
 }
 
@@ -501,10 +496,7 @@ test "CAUSES prints the lines that SHARES does, and a plain phone's row for each
   phone: Phone,
   steps: Steps,
 ) {
-  lines = lines_of(steps)
-  events = lines.map(line => line[..])
-  timeline = timeline_of(events)
-  shares = report.ranking_lines(:shares, timeline, real_bill(phone, steps, 1).0)
+  shares = real_ranking(:shares, phone, steps)
   for app in charged_apps(steps) {
     energies = phone.dealt_causes(steps, app)
     var rows = List<(Int, Int, Text)>()
@@ -515,23 +507,15 @@ test "CAUSES prints the lines that SHARES does, and a plain phone's row for each
 
     headings =
       shares.filter(line => line.starts_with("RUN") or line.starts_with("SHARE {app.name}"))
-    real = real_breakdown(phone, steps, 1, app)
-    expect report.cause_lines(timeline, app.name, causes_of(events, app.name), real)
+    expect real_app(steps, app).causes_report(phone.real_model(1))
       == headings + rows.sorted().map(row => row.2)
   }
 }
 
 // SHARES, SAVINGS, and CAUSES for each app.
 fn all_reports(phone: Phone, steps: [Step]) -> List<List<Text>> {
-  lines = lines_of(steps)
-  events = lines.map(line => line[..])
-  timeline = timeline_of(events)
-  (real, _) = real_bill(phone, steps, 1)
-  report.Ranking.all.map(ranking => report.ranking_lines(ranking, timeline, real))
-    + charged_apps(steps).map(app => {
-      costs = real_breakdown(phone, steps, 1, app)
-      report.cause_lines(timeline, app.name, causes_of(events, app.name), costs)
-    })
+  report.Ranking.all.map(ranking => real_ranking(ranking, phone, steps))
+    + charged_apps(steps).map(app => real_app(steps, app).causes_report(phone.real_model(1)))
 }
 
 // With only one who, a request is often released or replaced around the time that it's up.

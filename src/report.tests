@@ -1,4 +1,4 @@
-import ./helpers { causes_of, model_of, timeline_of }
+import ./helpers { app_in, model_of, pixel_model, timeline_of }
 
 test joules {
   0                         => "0"
@@ -25,16 +25,12 @@ test "each report lists the costliest app first, and breaks ties by name" {
 
 // ## One app's causes
 
-fn causes_report(events: [Str], app: Name) -> List<Text> {
-  pixel = model_of("IDLE 5 AWAKE 100 SEND 1000 TAIL 600 5000 TAIL 200 10000")
-  run = timeline_of(events)
-  causes = causes_of(events, app)
-  index = run.apps.find(app) else panic("the app is charged")
-  cause_lines(run, app, causes, breakdown.replay(run, pixel, index, causes))
+fn causes_report(events: [Text], app: Name) -> List<Text> {
+  app_in(events, app).causes_report(pixel_model())
 }
 
 test "two of an app's requests overlap each other, and another app's" {
-  events: List<Str> = [
+  events: List<Text> = [
     "0 WAKE mail sync",
     "1000 WAKE jobs fetch FOR mail",
     "2000 WAKE chat push",
@@ -52,7 +48,7 @@ test "two of an app's requests overlap each other, and another app's" {
 }
 
 test "one request is held several times, and for two apps" {
-  events: List<Str> = [
+  events: List<Text> = [
     "0 WAKE gps fix FOR maps",
     "1000 WAKE gps fix FOR maps taxi maps",
     "3000 WAKE gps fix FOR taxi",
@@ -74,7 +70,7 @@ test "one request is held several times, and for two apps" {
 }
 
 test "two senders share a tail" {
-  events: List<Str> = [
+  events: List<Text> = [
     "1000 SENT mail 1000",
     "4000 SENT push 1000 FOR mail mail",
     "30000 SENT mail 0",
@@ -89,7 +85,7 @@ test "two senders share a tail" {
 }
 
 test "the odd nanojoules and a tie both go to the causes that came first" {
-  events: List<Str> = ["0 WAKE a y", "0 WAKE a x", "0 WAKE a w", "0 WAKE b v", "1000 TICK"]
+  events: List<Text> = ["0 WAKE a y", "0 WAKE a x", "0 WAKE a w", "0 WAKE b v", "1000 TICK"]
   expect causes_report(events, "a") == [
     "RUN ms=1000 restarts=0 stray_releases=0",
     "SHARE a 0.05 awake=0.05 sending=0 tail=0",
@@ -100,7 +96,7 @@ test "the odd nanojoules and a tie both go to the causes that came first" {
 }
 
 test "one request is released before its time is up, and another too late" {
-  events: List<Str> = [
+  events: List<Text> = [
     "0 WAKE mail a TIMEOUT 5000",
     "2000 RELEASE mail a",
     "3000 WAKE mail a",
@@ -118,7 +114,7 @@ test "one request is released before its time is up, and another too late" {
 }
 
 test "one timeout is taken away, and another has no length" {
-  events: List<Str> = [
+  events: List<Text> = [
     "0 WAKE chat push TIMEOUT 1000",
     "500 WAKE chat push",
     "3000 WAKE chat ping TIMEOUT 0",
@@ -154,13 +150,12 @@ test "the causes after the first thousand make one last row" {
     "WAKE mail t{at + 1} 0.0001 saving=0.0001 holds=1 unreleased=0 held=1 longest=1 from={at}"
   })
 
-  events = tags_in_turn(tags)
-  expect causes_report(events.map(event => event[..]), "mail") == headings + listed + rest
+  expect causes_report(tags_in_turn(tags), "mail") == headings + listed + rest
 }
 
 test "it's the cheapest causes that are left for the last row, and not the latest" {
   events = tags_in_turn(1001) + ["2001 SENT mail 1000"]
-  report = causes_report(events.map(event => event[..]), "mail")
+  report = causes_report(events, "mail")
   expect report[2] == "SENT mail 1 saving=1 count=1"
   expect report[1001].starts_with("WAKE mail t999 ") and report[1002..] == ["REST 0.0002 causes=2"]
 }

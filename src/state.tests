@@ -1,10 +1,7 @@
 import bytes
 import codec
-import ./bill
-import ./breakdown
-import ./helpers { event_of, model_of, timeline_of }
+import ./helpers { AppInRun, event_of, pixel_model, ranking_report, timeline_of }
 import ./protocol
-import ./report
 
 fn with_run() -> State {
   var state = State {}
@@ -35,7 +32,7 @@ const old_page =
     + "796e6319a00fc21ecd82dc23bf9861446d617073486c6f636174696f6e19f401193075c070ef1960eac0f26b"
 
 test "a run that was saved before timeouts reads as it did, and can be resent and continued" {
-  events: List<Str> = [
+  events: List<Text> = [
     "0 WAKE mail sync",
     "1000 SENT mail 1000",
     "2000 WAKE location fix FOR maps",
@@ -66,9 +63,8 @@ test "a misplaced timeout that's already saved is reported and resent, but no ne
 
   state.record_line("1 0 {misplaced}")
   state.record_line("2 3000 TICK")
-  model = model_of("IDLE 5 AWAKE 100 SEND 1000 TAIL 600 5000 TAIL 200 10000")
   timeline = state.timeline("r")
-  expect report.ranking_lines(:shares, timeline, bill.replay(timeline, model)).join("\n") == """
+  expect ranking_report(:shares, timeline, pixel_model()).join("\n") == """
     RUN ms=3000 restarts=0 stray_releases=0
     TOTAL 0.315
     IDLE 0.015
@@ -77,9 +73,8 @@ test "a misplaced timeout that's already saved is reported and resent, but no ne
     SHARE TIMEOUT 0.099999 awake=0.099999 sending=0 tail=0
     """
 
-  causes = state.causes("r", "TIMEOUT")
-  costs = breakdown.replay(timeline, model, 1, causes)
-  expect report.cause_lines(timeline, "TIMEOUT", causes, costs)[2..]
+  keyword = AppInRun { app: "TIMEOUT", timeline, causes: state.causes("r", "TIMEOUT") }
+  expect keyword.causes_report(pixel_model())[2..]
     == ["WAKE gps fix 0.099999 saving=0 holds=1 unreleased=1 held=3000 longest=3000 from=0"]
 
   expect state.record_line("3 3000 {misplaced}") fails :bad

@@ -5,12 +5,12 @@ fn describe(timeline: Timeline, spans: [Span]) -> Text {
 }
 
 // These two return a text for each session.
-fn wakes(lines: [Str]) -> List<Text> {
+fn wakes(lines: [Text]) -> List<Text> {
   timeline = timeline_of(lines)
   timeline.sessions.map(session => describe(timeline, session.wakes))
 }
 
-fn sends(lines: [Str]) -> List<Text> {
+fn sends(lines: [Text]) -> List<Text> {
   timeline = timeline_of(lines)
   timeline.sessions.map(session => describe(timeline, session.sends))
 }
@@ -22,14 +22,14 @@ test "a request lasts until its own release, or to the last event" {
 }
 
 test "work on behalf of apps is theirs, and the service isn't listed" {
-  lines: List<Str> = ["1 WAKE gps fix FOR a b", "5 SENT gps 2 FOR b", "7 RELEASE gps fix"]
+  lines: List<Text> = ["1 WAKE gps fix FOR a b", "5 SENT gps 2 FOR b", "7 RELEASE gps fix"]
   expect wakes(lines) == ["a 1-7, b 1-7"]
   expect sends(lines) == ["b 3-5"]
   expect timeline_of(lines).apps == ["a", "b"]
 }
 
 test "an app can't release what a service holds for it" {
-  lines: List<Str> = ["1 WAKE gps fix FOR a", "2 RELEASE a fix", "9 TICK"]
+  lines: List<Text> = ["1 WAKE gps fix FOR a", "2 RELEASE a fix", "9 TICK"]
   expect wakes(lines) == ["a 1-9"]
   expect timeline_of(lines).stray_releases == 1
 }
@@ -40,7 +40,7 @@ test "a request that's made again replaces the first, and one release ends it" {
 }
 
 test "a restart ends every request, and a release after it finds nothing" {
-  lines: List<Str> = ["1 WAKE a x", "2 WAKE gps fix FOR b", "5 RESTART", "7 RELEASE a x", "9 TICK"]
+  lines: List<Text> = ["1 WAKE a x", "2 WAKE gps fix FOR b", "5 RESTART", "7 RELEASE a x", "9 TICK"]
   expect wakes(lines) == ["a 1-5, b 2-5", ""]
   expect timeline_of(lines).stray_releases == 1
 }
