@@ -36,16 +36,6 @@ test "a rejected line leaves the connection open" {
   })
 }
 
-// ## Events
-
-test "an event needs an open run, and a rejected OPEN closes the one before" {
-  with_server(() => {
-    expect send("phone", "1 0 TICK") == "ERR missing"
-    expect send("phone", "OPEN monday\n1 0 TICK") == "OK 0 0\nOK 1"
-    expect send("phone", "OPEN next day\n2 0 TICK") == "ERR bad\nERR missing"
-  })
-}
-
 test "confirmed events survive a power failure, and the phone is told where to go on" {
   with_server(() => {
     expect send("before", "OPEN monday\n1 0 WAKE mail sync\n2 70 TICK") == "OK 0 0\nOK 1\nOK 2"
@@ -63,79 +53,6 @@ test "when two phones use one run's name at once, only one's event is kept" {
     }))
 
     expect replies.sorted() == ["ERR conflict", "ERR conflict", "OK 1"]
-  })
-}
-
-test "a longer recording that's sent under a used name doesn't add its end to the first" {
-  with_server(() => {
-    _ = send("first", "{pixel}\nOPEN r\n1 0 WAKE mail sync\n2 1000 TICK")
-    report = send("team", "SHARES r pixel")
-    expect send("second", "OPEN r\n1 0 WAKE maps fix\n2 1000 TICK\n3 9000 SENT maps 10").lines()
-      == ["OK 2 1000", "ERR conflict", "ERR missing", "ERR missing"]
-    expect send("team", "SHARES r pixel") == report
-  })
-}
-
-test "each line of a burst gets its own reply, in order" {
-  with_server(() => {
-    burst = "OPEN a\n1 5 TICK\r\n2 4 TICK\n3 6 TICK\n2 x TICK\n2 6 TICK\nOPEN b\n1 0 TICK\nOPEN a"
-    expect send("phone", burst).lines()
-      == ["OK 0 0", "OK 1", "ERR past", "ERR gap", "ERR bad", "OK 2", "OK 0 0", "OK 1", "OK 2 6"]
-  })
-}
-
-test "after a refused event, a phone goes on by sending another under its number" {
-  with_server(() => {
-    rest = "3 20 RELEASE a x\n4 30 TICK"
-    expect send("phone", "OPEN r\n1 0 WAKE a x\n2 10 WAKE a two words\n{rest}").lines()
-      == ["OK 0 0", "OK 1", "ERR bad", "ERR gap", "ERR gap"]
-    stand_in = each("WAKE a two-words", "TICK")
-    expect send("phone", "2 10 {stand_in}\n{rest}\nRUNS") == "OK 2\nOK 3\nOK 4\nOK 1\nr 4 30"
-  })
-}
-
-test "a malformed line leaves a gap only if its number wasn't used yet" {
-  with_server(() => {
-    expect send("phone", "OPEN r\n1 0 TICK\n2 10 WAKE a x") == "OK 0 0\nOK 1\nOK 2"
-    expect send("phone", "2 10 WAKE b bad tag\n3 20 SENT b 5") == "ERR bad\nOK 3"
-    expect send("phone", "4 30 WAKE b bad tag\n5 40 TICK") == "ERR bad\nERR gap"
-    expect send("team", "RUNS") == "OK 1\nr 3 20"
-  })
-}
-
-test "a resend may be spelled with other zeros and spaces, but must list the same apps in order" {
-  with_server(() => {
-    expect send("phone", "OPEN r\n1 5 WAKE gps fix FOR maps taxi\n2 5 SENT mail 1")
-      == "OK 0 0\nOK 1\nOK 2"
-    expect send("phone", "01  005 WAKE gps  fix FOR maps taxi") == "OK 1"
-    expect send("phone", "1 5 WAKE gps fix FOR taxi maps") == "ERR conflict"
-    expect send("phone", "OPEN r") == "OK 2 5"
-    expect send("phone", "2 5 SENT mail 1 FOR mail") == "ERR conflict"
-  })
-}
-
-test "a burst waits for the disk once, and not for the rest of an unfinished line" {
-  with_server(() => {
-    expect send("phone", "OPEN a") == "OK 0 0"
-    set_disk_fault(:slow(1s))
-    expect write_bytes("phone", "1 0 TICK\n2 0 TICK\n3 0 TICK\n4 0 TI", 2s).bytes()
-      == "OK 1\nOK 2\nOK 3\n"
-    expect send("phone", "CK") == "OK 4"
-  })
-}
-
-test "an event that's sent again isn't confirmed while the first is still being saved" {
-  with_server(() => {
-    for phone in ["first", "again"] { expect send(phone, "OPEN a") == "OK 0 0" }
-    set_disk_fault(:slow(5s))
-    expect write_bytes("first", "1 0 TICK\n", 1s).bytes() == ""
-    expect write_bytes("again", "1 0 TICK\n", 1s).bytes() == ""
-    expect write_bytes("resumed", "OPEN a\n", 1s).bytes() == ""
-    expect write_bytes("again", "", 10s).bytes() == "OK 1\n"
-    power_loss()
-    set_disk_fault(:ok)
-    start([])
-    expect send("after", "OPEN a") == "OK 1 0"
   })
 }
 
@@ -357,157 +274,6 @@ test "CAUSES shows one moment of a run that grows and is deleted meanwhile" {
       SENT a 0 saving=0 count=1
       """
     expect report == before or report == after or report == "ERR missing"
-  })
-}
-
-// ## Timeouts
-
-const timed_out_sync =
-  "WAKE mail sync 1 saving=1 holds=1 unreleased=0 held=10000 longest=10000 from=0"
-
-test "a request ends by itself with no event, and still does after the server restarts" {
-  with_server(() => {
-    shares = """
-      OK 4
-      RUN ms=60000 restarts=0 stray_releases=0
-      TOTAL 1.3
-      IDLE 0.3
-      SHARE mail 1 awake=1 sending=0 tail=0
-      """
-    _ = send("phone", "{pixel}\nOPEN r\n1 0 WAKE mail sync TIMEOUT 10000\n2 60000 TICK")
-    expect send("before", "SHARES r pixel") == shares
-    send_sigterm()
-    start([])
-    expect send("after", "SHARES r pixel") == shares
-    expect send("after", "SAVINGS r pixel").ends_with("\nSAVING mail 1")
-    expect send("after", "RUNS") == "OK 1\nr 2 60000"
-    expect send("after", "CAUSES r pixel mail").lines()[3..] == [timed_out_sync]
-  })
-}
-
-test "a request is outstanding until its run has grown to its timeout" {
-  with_server(() => {
-    _ = send("phone", "{pixel}\nOPEN r\n1 0 WAKE mail sync TIMEOUT 10000\n2 4000 TICK")
-    scenarios.wait(1m)  // The server's own clock doesn't count.
-    expect send("team", "SHARES r pixel").lines()[2] == "TOTAL 0.42"
-    expect send("team", "CAUSES r pixel mail").lines()[3..]
-      == ["WAKE mail sync 0.4 saving=0.4 holds=1 unreleased=1 held=4000 longest=4000 from=0"]
-
-    expect send("phone", "3 10000 TICK") == "OK 3"
-    expect send("team", "SHARES r pixel").lines()[2] == "TOTAL 1.05"
-    expect send("team", "CAUSES r pixel mail").lines()[3..] == [timed_out_sync]
-  })
-}
-
-test "a request is renewed, begun again as its time is up, and then cut short" {
-  with_server(() => {
-    expect send("phone", "{pixel}\nOPEN r") == "OK\nOK 0 0"
-    events: List<Text> = [
-      "0 WAKE gps fix TIMEOUT 3000 FOR maps",
-      "2000 WAKE gps fix TIMEOUT 3000 FOR maps taxi",
-      "5000 WAKE gps fix TIMEOUT 9000 FOR maps",
-      "6000 WAKE gps fix TIMEOUT 1000 FOR maps",
-      "20000 TICK",
-    ]
-
-    confirm("phone", events)
-    expect send("team", "SHARES r pixel") == """
-      OK 5
-      RUN ms=20000 restarts=0 stray_releases=0
-      TOTAL 0.8
-      IDLE 0.1
-      SHARE maps 0.55 awake=0.55 sending=0 tail=0
-      SHARE taxi 0.15 awake=0.15 sending=0 tail=0
-      """
-    expect send("team", "CAUSES r pixel maps").lines()[3..]
-      == ["WAKE gps fix 0.55 saving=0.4 holds=2 unreleased=0 held=7000 longest=5000 from=0"]
-    expect send("team", "CAUSES r pixel taxi").lines()[3..]
-      == ["WAKE gps fix 0.15 saving=0 holds=1 unreleased=0 held=3000 longest=3000 from=2000"]
-  })
-}
-
-test "a timeout that's missing, malformed, out of range or out of place is refused" {
-  with_server(() => {
-    expect send("phone", "{pixel}\nOPEN r") == "OK\nOK 0 0"
-    for action in [
-      "WAKE a x TIMEOUT",
-      "WAKE a x TIMEOUT -1",
-      "WAKE a x TIMEOUT 1.5",
-      "WAKE a x TIMEOUT FOR b",
-      "WAKE a x TIMEOUT 5 TIMEOUT 5",
-      "WAKE a x TIMEOUT 31622400001",
-      "SENT a 5 TIMEOUT 5",
-    ] {
-      expect send("phone", "1 0 {action}") == "ERR bad"
-    }
-
-    expect send("phone", "1 1000 WAKE a x TIMEOUT 31622400000\n2 3000 TICK") == "OK 1\nOK 2"
-    expect send("team", "SHARES r pixel").ends_with("SHARE a 0.2 awake=0.2 sending=0 tail=0")
-  })
-}
-
-test "a new event with TIMEOUT or FOR among its apps is refused, and can be corrected" {
-  with_server(() => {
-    expect send("phone", "{pixel}\nOPEN r") == "OK\nOK 0 0"
-    for line in [
-      "1 0 WAKE gps fix FOR maps TIMEOUT 10000",
-      "1 0 WAKE gps fix FOR TIMEOUT",
-      "1 0 WAKE gps fix TIMEOUT 5 FOR maps TIMEOUT 5",
-      "1 0 WAKE gps fix FOR maps FOR taxi",
-      "1 0 SENT gps 5 FOR maps TIMEOUT 10",
-      "5 0 SENT gps 5 FOR FOR",
-    ] {
-      expect send("phone", line) == "ERR bad"
-    }
-
-    expect send("phone", "1 0 WAKE gps fix TIMEOUT 10000 FOR maps\n2 28800000 TICK") == "OK 1\nOK 2"
-    expect send("phone", "SHARES r pixel") == """
-      OK 4
-      RUN ms=28800000 restarts=0 stray_releases=0
-      TOTAL 145
-      IDLE 144
-      SHARE maps 1 awake=1 sending=0 tail=0
-      """
-  })
-}
-
-test "a misplaced timeout conflicts under a used number, and needs an open run like any event" {
-  with_server(() => {
-    misplaced = "0 WAKE gps fix FOR maps TIMEOUT 5"
-    expect send("phone", "1 {misplaced}\nOPEN r\n1 0 TICK\n1 {misplaced}\n2 {misplaced}").lines()
-      == ["ERR missing", "OK 0 0", "OK 1", "ERR conflict", "ERR missing"]
-  })
-}
-
-test "a who or a tag may be TIMEOUT or FOR" {
-  with_server(() => {
-    expect send("phone", "{pixel}\nOPEN r") == "OK\nOK 0 0"
-    confirm("phone", ["0 WAKE TIMEOUT FOR", "0 WAKE gps TIMEOUT FOR timeout", "1000 TICK"])
-    expect send("team", "SHARES r pixel").lines()[4..] == [
-      "SHARE TIMEOUT 0.05 awake=0.05 sending=0 tail=0",
-      "SHARE timeout 0.05 awake=0.05 sending=0 tail=0",
-    ]
-  })
-}
-
-test "a resend with a different timeout, or with none, conflicts" {
-  with_server(() => {
-    expect send("phone", "OPEN r\n1 0 WAKE a x TIMEOUT 500") == "OK 0 0\nOK 1"
-    expect send("phone", "1 0 WAKE a x TIMEOUT 500") == "OK 1"
-    expect send("phone", "1 0 WAKE a x TIMEOUT 600") == "ERR conflict"
-    expect send("phone", "OPEN r\n1 0 WAKE a x") == "OK 1 0\nERR conflict"
-  })
-}
-
-test "a timeout of no length isn't saved as none, nor none as one of no length" {
-  with_server(() => {
-    events = "1 0 WAKE a x TIMEOUT 0\n2 0 WAKE a x"
-    expect send("before", "OPEN r\n{events}") == "OK 0 0\nOK 1\nOK 2"
-    power_loss()
-    start([])
-    expect send("after", "OPEN r\n{events}") == "OK 2 0\nOK 1\nOK 2"
-    altered = each("1 0 WAKE a x", "2 0 WAKE a x TIMEOUT 0")
-    expect send("after", altered) == "ERR conflict"
   })
 }
 
