@@ -2,7 +2,7 @@
 //
 // It works out the app's portion as src/bill.stet does, but only counts the other apps. So it takes
 // no longer when many of them overlap.
-part proofs/causes, proofs/sweep
+part proofs/causes, proofs/ledger
 
 import ./bill { Account, Heading }
 import ./cause { Cause, CauseIndex, Causes }
@@ -143,7 +143,7 @@ pub fn replay(timeline: Timeline, model: Model, app: Size, causes: Causes) -> Br
   claim result.costs.sum(cost => cost.energy) == bill.exact_share(result.account)
 
   prove all_explained(timeline.sessions, subject, resources)
-  var sweep = Sweep {
+  var ledger = Ledger {
     app: u32(app),
     cause_of: causes.of_event,
     needs: List.filled(timeline.apps.size, 0),
@@ -152,24 +152,24 @@ pub fn replay(timeline: Timeline, model: Model, app: Size, causes: Causes) -> Br
 
   layers = model.layers()
   for at, layer in layers {
-    invariant sweep.subject() == subject and sweep.is_idle()
+    invariant ledger.subject() == subject and ledger.is_idle()
     invariant every item: Item {
-      sweep.balance(item) == total_due(timeline.sessions, layers[..at], subject, item)
+      ledger.balance(item) == total_due(timeline.sessions, layers[..at], subject, item)
     }
 
-    sweep.charge_layer(layer, timeline.sessions)
+    ledger.charge_layer(layer, timeline.sessions)
   }
 
-  costs = List.filled_by(causes.list.size, cause => sweep.pool.cost(cause))
+  costs = List.filled_by(causes.list.size, cause => ledger.pool.cost(cause))
   prove every cause, cost in costs {
-    cost.energy == sweep.balance(:energy(cause)) and cost.saving == sweep.balance(:saving(cause))
+    cost.energy == ledger.balance(:energy(cause)) and cost.saving == ledger.balance(:saving(cause))
   }
 
   prove every heading: Heading {
-    bill.entry(sweep.account, heading) == sweep.balance(:share(heading))
+    bill.entry(ledger.account, heading) == ledger.balance(:share(heading))
   }
 
-  Breakdown { account: sweep.account, costs }
+  Breakdown { account: ledger.account, costs }
 }
 
 // Whether each of the app's spans came from an event with a cause that uses this resource.
@@ -190,7 +190,7 @@ fn resource_of(cause: Cause) -> Resource {
 
 // Who needs a layer at one moment, and what the app has been charged so far. Between sessions,
 // nobody needs it.
-type Sweep {
+type Ledger {
   app: AppIndex,
   cause_of: [CauseIndex?],  // For each of the run's events.
   needs: List<Int>,         // For each app, how many of its spans need the layer.
@@ -202,7 +202,7 @@ type Sweep {
   claim @app < @needs.size
   claim @sharers == pool.needing(@needs, @needs.size) and @place == pool.needing(@needs, @app)
 
-fn Sweep.charge_layer(edit self, layer: Layer, sessions: [Session]) {
+fn Ledger.charge_layer(edit self, layer: Layer, sessions: [Session]) {
   proved require @is_idle()
   proved require every session in sessions {
     are_known(bill.layer_spans(session, layer), @subject())
@@ -216,7 +216,7 @@ fn Sweep.charge_layer(edit self, layer: Layer, sessions: [Session]) {
   for session in sessions { @charge_session(layer, session) }
 }
 
-fn Sweep.charge_session(edit self, layer: Layer, session: Session) {
+fn Ledger.charge_session(edit self, layer: Layer, session: Session) {
   proved require @is_idle() and are_known(bill.layer_spans(session, layer), @subject())
   claim @is_idle() and @subject() == (old self).subject()
   claim every item: Item {
@@ -279,7 +279,7 @@ fn Sweep.charge_session(edit self, layer: Layer, session: Session) {
       counts_are_needs(self, spans, ending, begun, ended, layer.linger, moment)
     }
 
-    proof dues_grow(self, spans, layer, busy_until > now, session.start, now, next)
+    proof items_grow_at_rate(self, spans, layer, busy_until > now, session.start, now, next)
     @charge(layer, next - now, busy_until > now)
     now = next
   }
@@ -290,7 +290,7 @@ fn needed_until(span: Span, layer: Layer, session: Session) -> Millis {
 }
 
 // `step` is 1 when the span begins to need the layer, and -1 when it stops.
-fn Sweep.add_need(edit self, span: Span, step: Int) {
+fn Ledger.add_need(edit self, span: Span, step: Int) {
   claim @subject() == (old self).subject()
   claim every item: Item { @balance(item) == (old self).balance(item) }
   claim every party: Party {
@@ -310,7 +310,7 @@ fn Sweep.add_need(edit self, span: Span, step: Int) {
 
 // Charges for a time in which nobody's needs change. `is_busy` says that the app is using the
 // resource, and not just lingering.
-fn Sweep.charge(edit self, layer: Layer, time: Millis, is_busy: Bool) {
+fn Ledger.charge(edit self, layer: Layer, time: Millis, is_busy: Bool) {
   claim @subject() == (old self).subject()
   claim every party: Party { @need(party) == (old self).need(party) }
   claim every item: Item {

@@ -47,13 +47,13 @@ pub type Timeline {
   // **On behalf.** It lists just the apps that some work was for, each once.
   claim lists_charged(@apps, @events) and are_distinct(@apps)
   // It has a session for each boot, whose spans are just that boot's requests and transmissions.
-  claim tell(@sessions, @apps, history.boots(@events))
+  claim has_session_per_boot(@sessions, @apps, history.boots(@events))
   claim @end == history.latest_boot(@events).end
   // **Harm.** No request keeps the phone awake after its time is up.
-  claim every session in @sessions { keep_timeouts(session.wakes, @events) }
+  claim every session in @sessions { end_in_time(session.wakes, @events) }
 
 // Whether each span came from a WAKE, and goes on for no longer after it than its timeout allows.
-spec fn keep_timeouts(spans: [Span], events: [Event]) -> Bool {
+spec fn end_in_time(spans: [Span], events: [Event]) -> Bool {
   every span in spans {
     events.get(span.origin) is some(event)
       and event.action is :wake(_, _)
@@ -74,11 +74,12 @@ pub spec fn are_distinct(apps: [Name]) -> Bool {
   }
 }
 
-spec fn tell(sessions: [Session], apps: [Name], boots: [Boot]) -> Bool {
-  sessions.size == boots.size and every i, session in sessions { tells(session, apps, boots[i]) }
+spec fn has_session_per_boot(sessions: [Session], apps: [Name], boots: [Boot]) -> Bool {
+  sessions.size == boots.size
+    and every i, session in sessions { matches_boot(session, apps, boots[i]) }
 }
 
-spec fn tells(session: Session, apps: [Name], boot: Boot) -> Bool {
+spec fn matches_boot(session: Session, apps: [Name], boot: Boot) -> Bool {
   session.start == boot.start
     and session.end == boot.end
     and are_below(session.wakes, apps.size)
@@ -132,7 +133,7 @@ pub type Builder {
 pub spec fn Builder.is_up_to_date(self) -> Bool {
   opaque
   lists_charged(@apps.names, @events)
-    and tell(@finished, @apps.names, history.past_boots(@events))
+    and has_session_per_boot(@finished, @apps.names, history.past_boots(@events))
     and @is_in(history.latest_boot(@events))
     and @keeps_timeouts(@events)
 }
@@ -152,11 +153,11 @@ pub fn Builder.add(edit self, event: Event) {
   spec boot = history.latest_boot(@events)
   proof one_more_event(boot.events, event)
   proof if event.action is :restart {
-    closed_session_tells(before, boot, @finished[@finished.size - 1])
+    closed_session_matches(before, boot, @finished[@finished.size - 1])
   }
 
   prove lists_charged(@apps.names, @events + [event])
-  prove tell(before.finished, @apps.names, history.past_boots(@events))
+  prove has_session_per_boot(before.finished, @apps.names, history.past_boots(@events))
   prove @is_in(history.latest_boot(@events + [event]))
   prove @keeps_timeouts(@events + [event])
   @events = proof_only(@events + [event])
@@ -288,7 +289,7 @@ pub fn Builder.finish(take self) -> Timeline {
 
   spec before = self
   @restart()
-  proof closed_session_tells(before, history.latest_boot(@events), @finished[@finished.size - 1])
+  proof closed_session_matches(before, history.latest_boot(@events), @finished[@finished.size - 1])
   Timeline {
     apps: @apps.names,
     sessions: @finished,

@@ -58,8 +58,8 @@ spec fn Builder.is_in(self, boot: Boot) -> Bool {
 // Whether its spans keep their WAKEs' timeouts, and its requests will.
 spec fn Builder.keeps_timeouts(self, events: [Event]) -> Bool {
   @position == events.size
-    and keep_timeouts(@wakes, events)
-    and (every session in @finished { keep_timeouts(session.wakes, events) })
+    and end_in_time(@wakes, events)
+    and (every session in @finished { end_in_time(session.wakes, events) })
     and every _, request in @requests {
       events.get(request.origin) is some(event)
         and event.action is :wake(_, _)
@@ -92,9 +92,9 @@ proof fn one_more_event(events: [Event], next: Event) {
   }
 }
 
-proof fn closed_session_tells(builder: Builder, boot: Boot, session: Session) {
+proof fn closed_session_matches(builder: Builder, boot: Boot, session: Session) {
   require builder.is_in(boot) and closes(session, builder) and session.start == boot.start
-  claim tells(session, builder.apps.names, Boot { ..boot, end: session.end })
+  claim matches_boot(session, builder.apps.names, Boot { ..boot, end: session.end })
 
   spec apps = builder.apps.names
   prove every key: RequestKey {

@@ -1,4 +1,4 @@
-// The terms and lemmas that connect the sweep's counters to what the app and its causes owe.
+// The terms and lemmas that connect the ledger's counters to what the app and its causes owe.
 part of breakdown
 
 // ## Items
@@ -57,13 +57,13 @@ proof fn energy_is_owed(sessions: [Session], layers: [Layer], subject: Subject, 
     == cause_energy(sessions, layers, subject, cause)
 }
 
-// ## What a sweep holds
+// ## What a ledger holds
 
-spec fn Sweep.subject(self) -> Subject {
+spec fn Ledger.subject(self) -> Subject {
   Subject { app: @app, apps: @needs.size, causes: @pool.needs.size, cause_of: @cause_of }
 }
 
-spec fn Sweep.balance(self, item: Item) -> Int {
+spec fn Ledger.balance(self, item: Item) -> Int {
   match item {
     :share(heading) => bill.entry(@account, heading)
     :energy(cause) => @pool.energy(cause)
@@ -72,7 +72,7 @@ spec fn Sweep.balance(self, item: Item) -> Int {
 }
 
 // What an item is charged for each millisecond, as the counters stand.
-spec fn Sweep.rate(self, layer: Layer, is_busy: Bool, item: Item) -> Int {
+spec fn Ledger.rate(self, layer: Layer, is_busy: Bool, item: Item) -> Int {
   if @need(:app(@app)) <= 0 { return 0 }
   power = bill.portion(layer.power, @sharers, @place)
   match item {
@@ -102,14 +102,14 @@ spec fn belongs(span: Span, subject: Subject, party: Party) -> Bool {
   }
 }
 
-spec fn Sweep.need(self, party: Party) -> Int {
+spec fn Ledger.need(self, party: Party) -> Int {
   match party {
     :app(app) => if 0 <= app < @needs.size { @needs[app] } else { 0 }
     :cause(cause) => if 0 <= cause < @pool.needs.size { @pool.needs[cause] } else { 0 }
   }
 }
 
-spec fn Sweep.is_idle(self) -> Bool {
+spec fn Ledger.is_idle(self) -> Bool {
   every party: Party { @need(party) == 0 }
 }
 
@@ -122,7 +122,7 @@ spec fn spans_held(spans: [Span], subject: Subject, party: Party) -> Int {
 }
 
 // Whether each counter is the number of spans that have begun, less those that have ended.
-spec fn Sweep.counts(self, begun: [Span], ended: [Span]) -> Bool {
+spec fn Ledger.counts(self, begun: [Span], ended: [Span]) -> Bool {
   every party: Party {
     @need(party) == spans_held(begun, @subject(), party) - spans_held(ended, @subject(), party)
   }
@@ -146,16 +146,16 @@ spec fn party_needs(
 }
 
 // Whether the counters say just who needs the layer at this moment.
-spec fn Sweep.is_at(self, spans: [Span], linger: Int, moment: Int) -> Bool {
+spec fn Ledger.is_at(self, spans: [Span], linger: Int, moment: Int) -> Bool {
   every party: Party {
     (@need(party) > 0) == party_needs(spans, linger, @subject(), party, moment)
   }
 }
 
-// ## The steps of a sweep
+// ## The steps of a replay
 
 proof fn counts_are_needs(
-  sweep: Sweep,
+  ledger: Ledger,
   spans: [Span],
   ending: [Span],
   begun: Int,
@@ -164,15 +164,15 @@ proof fn counts_are_needs(
   moment: Int,
 ) {
   require is_permutation(ending, spans) and 0 <= begun <= spans.size and 0 <= ended <= ending.size
-  require sweep.counts(spans[..begun], ending[..ended])
+  require ledger.counts(spans[..begun], ending[..ended])
   require every span in spans { span.from <= span.to }
   require every i, span in spans { (i < begun) == (span.from <= moment) }
   require every i, span in ending { (i < ended) == (span.to + linger <= moment) }
-  claim sweep.is_at(spans, linger, moment)
+  claim ledger.is_at(spans, linger, moment)
 
-  spec subject = sweep.subject()
+  spec subject = ledger.subject()
   prove every party: Party {
-    (sweep.need(party) > 0) == party_needs(spans, linger, subject, party, moment)
+    (ledger.need(party) > 0) == party_needs(spans, linger, subject, party, moment)
   } by {
     prove spans_held(spans[..begun], subject, party)
       == spans.count(span => belongs(span, subject, party) and span.from <= moment)
@@ -182,40 +182,40 @@ proof fn counts_are_needs(
 }
 
 proof fn rate_is_due(
-  sweep: Sweep,
+  ledger: Ledger,
   spans: [Span],
   layer: Layer,
   is_busy: Bool,
   item: Item,
   moment: Int,
 ) {
-  require sweep.is_at(spans, layer.linger, moment)
-    and bill.needs(spans, 0, sweep.app, moment) == is_busy
-  claim sweep.rate(layer, is_busy, item) == power_due(spans, layer, sweep.subject(), item, moment)
+  require ledger.is_at(spans, layer.linger, moment)
+    and bill.needs(spans, 0, ledger.app, moment) == is_busy
+  claim ledger.rate(layer, is_busy, item) == power_due(spans, layer, ledger.subject(), item, moment)
 
-  spec subject = sweep.subject()
+  spec subject = ledger.subject()
   prove every app in 0..subject.apps {
-    (sweep.needs[app] > 0) == bill.needs(spans, layer.linger, app, moment)
+    (ledger.needs[app] > 0) == bill.needs(spans, layer.linger, app, moment)
   } by {
-    prove (sweep.need(:app(app)) > 0)
+    prove (ledger.need(:app(app)) > 0)
       == party_needs(spans, layer.linger, subject, :app(app), moment)
   }
 
   prove every cause in 0..subject.causes {
-    (sweep.pool.needs[cause] > 0) == cause_needs(spans, layer.linger, subject, cause, moment)
+    (ledger.pool.needs[cause] > 0) == cause_needs(spans, layer.linger, subject, cause, moment)
   } by {
-    prove (sweep.need(:cause(cause)) > 0)
+    prove (ledger.need(:cause(cause)) > 0)
       == party_needs(spans, layer.linger, subject, :cause(cause), moment)
   }
 
   prove every cause in 0..=subject.causes {
-    pool.needing(sweep.pool.needs, cause) == members(spans, layer.linger, subject, cause, moment)
+    pool.needing(ledger.pool.needs, cause) == members(spans, layer.linger, subject, cause, moment)
   }
 }
 
 // While the counters hold, each item grows at its rate.
-proof fn dues_grow(
-  sweep: Sweep,
+proof fn items_grow_at_rate(
+  ledger: Ledger,
   spans: [Span],
   layer: Layer,
   is_busy: Bool,
@@ -224,17 +224,17 @@ proof fn dues_grow(
   next: Millis,
 ) {
   require start <= now <= next
-  require every moment in now..next { sweep.is_at(spans, layer.linger, moment) }
-  require every moment in now..next { bill.needs(spans, 0, sweep.app, moment) == is_busy }
+  require every moment in now..next { ledger.is_at(spans, layer.linger, moment) }
+  require every moment in now..next { bill.needs(spans, 0, ledger.app, moment) == is_busy }
   claim every item: Item {
-    due(spans, layer, sweep.subject(), item, start, next)
-      == due(spans, layer, sweep.subject(), item, start, now)
-        + sweep.rate(layer, is_busy, item) * (next - now)
+    due(spans, layer, ledger.subject(), item, start, next)
+      == due(spans, layer, ledger.subject(), item, start, now)
+        + ledger.rate(layer, is_busy, item) * (next - now)
   } by {
     prove every moment in now..next {
-      power_due(spans, layer, sweep.subject(), item, moment) == sweep.rate(layer, is_busy, item)
+      power_due(spans, layer, ledger.subject(), item, moment) == ledger.rate(layer, is_busy, item)
     } by {
-      rate_is_due(sweep, spans, layer, is_busy, item, moment)
+      rate_is_due(ledger, spans, layer, is_busy, item, moment)
     }
   }
 }
