@@ -288,7 +288,7 @@ pub fn Builder.finish(take self) -> Timeline {
   claim result.sessions.last() is some(last) and closes(last, old self)
 
   spec before = self
-  @restart()
+  @close_session()
   proof closed_session_matches(before, history.latest_boot(@events), @finished[@finished.size - 1])
   Timeline {
     apps: @apps.names,
@@ -311,13 +311,7 @@ fn Builder.begin_request(edit self, work: Work, tag: Name, deadline: Deadline) {
 // Returns false if there's no such request, or it has already timed out.
 fn Builder.end_request(edit self, by: Name, tag: Name) -> Bool {
   request = @requests.swap_remove((by, tag)) else return false
-  add_spans(
-    edit @wakes,
-    request.payers,
-    request.since,
-    request.deadline.end_by(@now),
-    request.origin,
-  )
+  request.add_spans_to(edit @wakes, @now)
   not request.deadline.has_passed(@now)
 }
 
@@ -328,6 +322,13 @@ fn Builder.add_transmission(edit self, work: Work, length: Millis) {
 }
 
 fn Builder.restart(edit self) {
+  @close_session()
+  @requests = Map()
+  @start = @now
+}
+
+// Finishes the session that's under way, with spans for the requests that are left.
+fn Builder.close_session(edit self) {
   claim @finished.last() is some(session) and closes(session, old self)
 
   var wakes = replace(edit @wakes, []), sends = replace(edit @sends, [])
@@ -344,20 +345,17 @@ fn Builder.restart(edit self) {
           }))
     }
 
-    add_spans(
-      edit wakes,
-      request.payers,
-      request.since,
-      request.deadline.end_by(@now),
-      request.origin,
-    )
+    request.add_spans_to(edit wakes, @now)
   }
 
   wakes.sort_by_int(span => span.from)
   sends.sort_by_int(span => span.from)
   @finished.push(Session { start: @start, end: @now, wakes, sends })
-  @requests = Map()
-  @start = @now
+}
+
+// Adds a span for each of its apps, given that an event ends it at this time.
+fn Request.add_spans_to(self, edit spans: List<Span>, now: Millis) {
+  add_spans(edit spans, @payers, @since, @deadline.end_by(now), @origin)
 }
 
 fn add_spans(
