@@ -68,6 +68,15 @@ spec fn Builder.keeps_timeouts(self, events: [Event]) -> Bool {
     }
 }
 
+// Whether one more session has ended, at this time, and the next has no spans yet.
+spec fn has_restarted(at: Millis, before: Builder, after: Builder) -> Bool {
+  after.wakes.is_empty()
+    and after.sends.is_empty()
+    and after.finished.size == before.finished.size + 1
+    and after.finished.last() is some(last)
+    and last.end == at
+}
+
 proof fn one_more_event(events: [Event], next: Event) {
   claim every use: Use {
     has_ended(events + [next], use)
